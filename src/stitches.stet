@@ -1,0 +1,154 @@
+// Reads a row's tokens as instructions and repeats, and counts them by the guild's symbol table.
+import json { Json }
+
+// How many stitches something takes off the left needle, and how many it puts on the right one.
+pub data Tally is Json { uses: Size, creates: Size }
+
+pub type Symbols = Map<Text, Tally>
+pub type Times = Size where it >= 1
+
+// An instruction is one word, such as "yo" or "k3". A group is "(…) x3".
+pub type Step = instruction(word: Text, tally: Tally) | group(steps: List<Step>, times: Times)
+
+// The starred repeat, "*…*", is worked as many times as it fits. It's empty if the row has none.
+pub data Row { before: List<Step>, starred: List<Step>, after: List<Step> }
+
+// What a row's counts depend on: the steps that are worked once, and one turn of its starred
+// repeat.
+pub data Shape { once: Tally, starred: RepeatTally? }
+
+pub type RepeatTally = Tally where it.uses > 0
+
+pub type Unreadable =
+  | unknown_symbol(Text)
+  | unexpected(Text)
+  | unclosed(Text)
+  | no_stitches
+  | no_times
+  | repeat_uses_nothing
+  | too_deep
+  | too_many
+
+pub fn Unreadable.reason(self) -> Text {
+  match self {
+    :unknown_symbol(word) => "\"{word}\" isn't in the symbol table"
+    :unexpected(token) => "a \"{token}\" is out of place"
+    :unclosed(token) => "a \"{token}\" is never closed"
+    :no_stitches => "the row, or a repeat in it, is empty"
+    :no_times => "a \")\" needs a count after it, such as x3"
+    :repeat_uses_nothing => "the starred repeat uses no stitches, so it would never end"
+    :too_deep => "its brackets are nested too deeply"
+    :too_many => "it has too many stitches"
+  }
+}
+
+// ## Reading
+
+pub fn read(tokens: [Text], symbols: Symbols) -> Row {
+  var reader = Reader { tokens, symbols, at: 0 }
+  row = reader.row() catch TooDeep(_) { fail Unreadable.too_deep }
+  if tokens.get(reader.at) is some(extra) { fail Unreadable.unexpected(extra) }
+  row
+}
+
+type Reader { tokens: [Text], symbols: read Symbols, at: Size }
+
+fn Reader.next(edit self) -> Text? {
+  token = try @tokens.get(@at)
+  @at += 1
+  token
+}
+
+fn Reader.eat(edit self, token: Str) -> Bool {
+  if @tokens.get(@at) != token { return false }
+  @at += 1
+  true
+}
+
+fn Reader.row(edit self) -> Row {
+  if @tokens.is_empty() { fail Unreadable.no_stitches }
+
+  before = @steps()
+  if not @eat("*") { return Row { before, starred: [], after: [] } }
+
+  starred = @steps()
+  @close("*", with_token: "*")
+  if starred.is_empty() { fail Unreadable.no_stitches }
+  Row { before, starred, after: @steps() }
+}
+
+// Reads as far as a star, a closing bracket or the end of the row.
+fn Reader.steps(edit self) -> List<Step> {
+  max_depth 100  // This only protects the stack. Real rows nest two or three deep.
+
+  var steps = List<Step>()
+  while @tokens.get(@at) is some(token) and token != "*" and token != ")" {
+    @at += 1
+    if token != "(" {
+      steps.push(instruction(token, @symbols))
+      continue
+    }
+
+    inner = @steps()
+    @close("(", with_token: ")")
+    if inner.is_empty() { fail Unreadable.no_stitches }
+    digits = @next()?.strip_prefix("x") else fail Unreadable.no_times
+    steps.push(:group(inner, parse_times(digits) else fail Unreadable.no_times))
+  }
+
+  steps
+}
+
+fn Reader.close(edit self, opener: Str, with_token: Str) {
+  token = @next() else fail Unreadable.unclosed(opener)
+  if token != with_token { fail Unreadable.unexpected(token) }
+}
+
+fn parse_times(digits: Str) -> Times? { Times.of(try digits.parse_digits(10)) }
+
+// A word is a symbol, or a symbol and a count, as in "k3". The table is asked first, since a
+// symbol such as "m1" may itself end in a digit.
+fn instruction(word: Str, symbols: Symbols) -> Step {
+  if symbols.get(word) is some(tally) { return :instruction(word, tally) }
+
+  digits_start = (word.bytes.find_last_where(byte => not byte.is_digit()) else -1) + 1
+  tally = symbols.get(word[..digits_start]) else fail Unreadable.unknown_symbol(word)
+  times = parse_times(word[digits_start..]) else fail Unreadable.unknown_symbol(word)
+  :instruction(word, tally.times(times))
+}
+
+// ## Counting
+
+pub fn Tally.plus(self, other: Tally) -> Tally {
+  Tally {
+    uses: Size.of(@uses + other.uses) else fail Unreadable.too_many,
+    creates: Size.of(@creates + other.creates) else fail Unreadable.too_many,
+  }
+}
+
+pub fn Tally.times(self, times: Times) -> Tally {
+  Tally {
+    uses: Size.of(i128(@uses) * times) else fail Unreadable.too_many,
+    creates: Size.of(i128(@creates) * times) else fail Unreadable.too_many,
+  }
+}
+
+fn count(steps: [Step]) -> Tally {
+  var total = Tally { uses: 0, creates: 0 }
+  for step in steps {
+    total = total.plus(match step {
+      :instruction(_, tally) => tally
+      :group(inner, times) => count(inner).times(times)
+    })
+  }
+
+  total
+}
+
+pub fn Row.shape(self) -> Shape {
+  once = count(@before).plus(count(@after))
+  if @starred.is_empty() { return Shape { once, starred: none } }
+
+  starred = RepeatTally.of(count(@starred)) else fail Unreadable.repeat_uses_nothing
+  Shape { once, starred }
+}
