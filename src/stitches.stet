@@ -119,6 +119,26 @@ fn instruction(word: Str, symbols: Symbols) -> Step {
 
 // ## Counting
 
+// Each instruction that a knitter works for these steps, with every repeat written out.
+pub spec fn written_out(steps: [Step]) -> [Tally] {
+  last = steps.last() else return []
+  written_out(steps[..steps.size - 1]) + match last {
+    :instruction(_, tally) => [tally]
+    :group(inner, times) => repeated(written_out(inner), times)
+  }
+}
+
+spec fn repeated(work: [Tally], times: Int) -> [Tally] {
+  claim result.sum(each => each.uses) == max(times, 0) * work.sum(each => each.uses)
+  claim result.sum(each => each.creates) == max(times, 0) * work.sum(each => each.creates)
+
+  if times <= 0 { [] } else { repeated(work, times - 1) + work }
+}
+
+pub spec fn is_total(total: Tally, work: [Tally]) -> Bool {
+  total.uses == work.sum(each => each.uses) and total.creates == work.sum(each => each.creates)
+}
+
 pub fn Tally.plus(self, other: Tally) -> Tally {
   Tally {
     uses: Size.of(@uses + other.uses) else fail Unreadable.too_many,
@@ -134,8 +154,12 @@ pub fn Tally.times(self, times: Times) -> Tally {
 }
 
 fn count(steps: [Step]) -> Tally {
+  claim if succeeds { is_total(result, written_out(steps)) }
+
   var total = Tally { uses: 0, creates: 0 }
-  for step in steps {
+  for at, step in steps {
+    invariant is_total(total, written_out(steps[..at]))
+
     total = total.plus(match step {
       :instruction(_, tally) => tally
       :group(inner, times) => count(inner).times(times)
@@ -146,6 +170,13 @@ fn count(steps: [Step]) -> Tally {
 }
 
 pub fn Row.shape(self) -> Shape {
+  claim if succeeds {
+    is_total(result.once, written_out(@before) + written_out(@after)) and match result.starred {
+      some(turn) => is_total(turn, written_out(@starred))
+      none => @starred.is_empty()
+    }
+  }
+
   once = count(@before).plus(count(@after))
   if @starred.is_empty() { return Shape { once, starred: none } }
 
