@@ -1,0 +1,45 @@
+// The guild's server of patterns, motifs and the symbol table. README.md describes what it sends.
+import error
+import json { Json }
+import web
+import ./shawl { Motif, Name, Part, Plan }
+import ./stitches { Symbols }
+
+pub type PatternServer { api: web.Client }
+
+pub fn PatternServer.new(take api: web.Client) -> PatternServer { PatternServer { api } }
+
+// A pattern links to its motifs by name, so it can't send the command to another host.
+pub data Pattern is Json {
+  title: Name,
+  designer: Name,
+  motifs: ByPart<Name>,
+  sizes: Map<Text, Plans>,
+}
+
+pub type Plans = ByPart<Plan> where it.center.start is not :carry_on, "the center can't carry on"
+
+pub data ByPart<T> { center: T, border: T, edging: T }
+
+pub fn ByPart.of(self, part: Part) -> read T {
+  match part {
+    :center => @center
+    :border => @border
+    :edging => @edging
+  }
+}
+
+// Returns none if the guild has no such pattern in this edition.
+pub fn PatternServer.pattern(self, name: Str, edition: Str) -> Pattern? {
+  @api.get_json<Pattern>(
+    "/patterns/{name}/{edition}.json"
+  ) catch error.Error { cause: :missing, .. } {
+    none
+  }
+}
+
+pub fn PatternServer.motif(self, name: Str, edition: Str) -> Motif {
+  @api.get_json<Motif>("/motifs/{name}/{edition}.json")
+}
+
+pub fn PatternServer.symbols(self) -> Symbols { @api.get_json<Symbols>("/symbols.json") }
