@@ -1,6 +1,6 @@
 // lace PATTERN EDITION SIZE
 //
-// Fetches a shawl pattern, checks its stitch counts and prints it.
+// Fetches a shawl pattern and its errata, checks its stitch counts and prints it.
 import cli
 import client
 import error
@@ -9,12 +9,13 @@ import settings
 import system
 import tasks
 import web
+import ./errata_server { ErrataServer }
 import ./pattern_server { PatternServer }
 import ./report
 import ./shawl { Name, Part, Section, Shawl }
 
-// Prints a shawl pattern and checks its stitch counts. LACE_PATTERNS_URL says where the guild's
-// server is.
+// Prints a shawl pattern with its corrections, and checks its stitch counts. LACE_PATTERNS_URL and
+// LACE_ERRATA_URL say where the guild's two servers are.
 data Options { pattern: Name, edition: Name, size: Name }
 
 Options is cli.Cli { pattern as "PATTERN", edition as "EDITION", size as "SIZE" }
@@ -32,9 +33,13 @@ fn client_for(url: Url?, setting: Str) -> web.Client {
   web.Client { site, retry: web.Retry { max_attempts: 3 } }
 }
 
-fn connect() -> PatternServer {
+fn connect() -> (PatternServer, ErrataServer) {
   patterns_url = settings.url("LACE_PATTERNS_URL") catch e { fail Failure.bad_request("{e}") }
-  PatternServer(client_for(patterns_url, "LACE_PATTERNS_URL"))
+  errata_url = settings.url("LACE_ERRATA_URL") catch e { fail Failure.bad_request("{e}") }
+  (
+    PatternServer(client_for(patterns_url, "LACE_PATTERNS_URL")),
+    ErrataServer(client_for(errata_url, "LACE_ERRATA_URL")),
+  )
 }
 
 fn fetch<T>(what: Str, call: fn() -> T fails error.Error) -> T {
@@ -43,7 +48,7 @@ fn fetch<T>(what: Str, call: fn() -> T fails error.Error) -> T {
   }
 }
 
-fn assemble(options: Options, patterns: PatternServer) -> Shawl {
+fn assemble(options: Options, patterns: PatternServer, errata: ErrataServer) -> Shawl {
   edition = options.edition
   symbols = fetch("the symbol table", () => patterns.symbols())
   pattern = fetch("the pattern", () => patterns.pattern(options.pattern, edition))
@@ -56,7 +61,8 @@ fn assemble(options: Options, patterns: PatternServer) -> Shawl {
   sections = tasks.map(Part.all, part => {
     name = pattern.motifs.of(part)
     motif = fetch("the motif \"{name}\"", () => patterns.motif(name, edition))
-    Section { part, motif, plan: plans.of(part) }
+    corrections = fetch("the corrections to \"{name}\"", () => errata.corrections(name))
+    Section { part, motif, plan: plans.of(part), corrections }
   })
 
   Shawl {
@@ -71,10 +77,10 @@ fn assemble(options: Options, patterns: PatternServer) -> Shawl {
 
 // Returns the number of rows that were flagged.
 fn run(options: Options) -> Int {
-  patterns = connect()
+  (patterns, errata) = connect()
 
   // The pool is quiet because a failed call is reported once, by main.
-  shawl = with Http = client.new_pool(quiet: true) { assemble(options, patterns) }
+  shawl = with Http = client.new_pool(quiet: true) { assemble(options, patterns, errata) }
 
   var flagged = 0
   io.with_stdout(add => flagged = report.write(shawl, add)) catch e {

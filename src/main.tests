@@ -52,18 +52,35 @@ fn guild_files() -> Map<Text, Text> {
     ("patterns/motifs/leaf/1998.json", motif("Leaf", "Leili", ["k, *yo, k2tog*, k", "*p*"])),
     ("patterns/motifs/ridge/1998.json", motif("Ridge", "Salme", ["k6"])),
     ("patterns/motifs/peaks/1998.json", motif("Peaks", "Linda", ["(k2, yo) x2"])),
+    ("errata/corrections/leaf.json", "[]"),
+    ("errata/corrections/ridge.json", "[]"),
+    ("errata/corrections/peaks.json", "[]"),
   ])
 }
 
 with Peers = Servers { files: guild_files() }
 
 fn with_servers(scene: fn()) {
-  variables: [Str] = ["LACE_PATTERNS_URL={peer_address("patterns")}"]
+  variables: [Str] = [
+    "LACE_PATTERNS_URL={peer_address("patterns")}",
+    "LACE_ERRATA_URL={peer_address("errata")}",
+  ]
   scenarios.run(main, autostart: false, settings: variables, scene)
 }
 
 fn set_border(rows: List<Text>) {
   Peers.put("patterns/motifs/ridge/1998.json", motif("Ridge", "Salme", rows))
+}
+
+// An approved correction to the first row of the 1998 edition.
+fn fix(id: Str, original: Str, replacement: Str) -> Text {
+  `{"author": "Mari", "status": "approved", "edition": "1998", "row": 1, `
+    + "\"id\": {json.quote(id)}, \"original\": {json.quote(original)}, "
+    + "\"replacement\": {json.quote(replacement)}\}"
+}
+
+fn set_border_errata(corrections: [Text]) {
+  Peers.put("errata/corrections/ridge.json", "[{corrections.join(", ")}]")
 }
 
 fn expect_refusal(arguments: Str, exit_code: Int, message: Str) {
@@ -140,6 +157,97 @@ test "an unknown symbol is flagged, and so is the row that depends on it" {
   })
 }
 
+// ## Corrections
+
+test "a correction mends its row, and its author is credited" {
+  with_servers(() => {
+    set_border(["k2, yo, k3"])
+    set_border_errata([fix("E1", "k3", "k2tog, k2")])
+    run = run_command("pääsuke 1998 small")
+    expect run.exit_code == 0
+    expect run.stdout.contains("""
+      Border: Ridge, designed by Salme
+      Correction E1 by Mari is applied to row 1: "k3" becomes "k2tog, k2".
+      Carry on with the stitches on the needles.
+        Row 1, corrected: k2, yo, k2tog, k2  [6 → 6]
+
+      """)
+  })
+}
+
+test "a corrected row is checked like any other" {
+  with_servers(() => {
+    set_border_errata([fix("E1", "k6", "k5")])
+    run = run_command("pääsuke 1998 small")
+    expect run.exit_code == 1
+    expect run.stdout.contains("Row 1, corrected: k5  [5 → 5]\n    !! Doesn't add up")
+  })
+}
+
+test "corrections for another edition, or without approval, leave no trace" {
+  with_servers(() => {
+    good = fix("E1", "k6", "p6")
+    set_border_errata([good.replace("1998", "2011"), good.replace("approved", "pending")])
+    expect run_command("pääsuke 1998 small") == CommandResult { stdout: small_shawl }
+  })
+}
+
+test "an approved correction that doesn't fit is mentioned, and changes nothing" {
+  with_servers(() => {
+    row = each(0, 2, Int.min_value())
+    set_border_errata([
+      fix("E1", "k5", "p6"),
+      fix("E2", "k6", "p6").replace(`"row": 1`, `"row": ` + "{row}"),
+    ])
+    notes = """
+      Correction E1 by Mari isn't applied: row 1 doesn't have "k5".
+      Correction E2 by Mari isn't applied: there's no row {row}.
+      """
+    expect run_command("pääsuke 1998 small")
+      == CommandResult { stdout: small_shawl.replace("Carry on", "{notes}\nCarry on") }
+  })
+}
+
+test "conflicting corrections are shown together, even if only one of them adds up" {
+  with_servers(() => {
+    set_border(["k5", "*p*"])
+    set_border_errata([fix("E1", "k5", "k6"), fix("E2", "k5", "k7")])
+    run = run_command("pääsuke 1998 small")
+    expect run.exit_code == 1
+    expect run.stdout.contains("""
+      Correction E1 by Mari isn't applied: see the conflict at row 1.
+      Correction E2 by Mari isn't applied: see the conflict at row 1.
+      Carry on with the stitches on the needles.
+        Row 1, as published: k5
+          !! Conflict: it can be corrected in different ways, and none is chosen.
+             With E1 by Mari: k6  [6 → 6]
+             With E2 by Mari: k7  [7 → 7]
+               !! Doesn't add up: it uses 7 stitches, with 6 on the needles.
+        Row 2: *p*  [?]
+          !! Not checked: the count is unknown after the row before.
+      """)
+  })
+}
+
+test "a conflict is flagged even if every version adds up" {
+  with_servers(() => {
+    set_border(["k6", "*p*"])
+    set_border_errata([fix("E1", "k6", "p6"), fix("E2", "k6", "k3, p3")])
+    run = run_command("pääsuke 1998 small")
+    expect run.exit_code == 1
+    expect run.stdout.contains("k3, p3  [6 → 6]\n  Row 2: *p* x6  [6 → 6]\n\n")
+    expect run.stdout.ends_with("Check the 1 row flagged with !! before you knit.\n")
+  })
+}
+
+test "a member's text can't forge a row or steer the terminal" {
+  with_servers(() => {
+    set_border_errata([fix("E1\n  Row 9: k{Char(27)}[8m", "k6", "p6")])
+    output = run_command("pääsuke 1998 small").stdout
+    expect output.contains("Row 9") and not output.contains("\n  Row 9") and not output.has(27)
+  })
+}
+
 // ## Failures
 
 test "a wrong name, edition, size or setting is the user's to mend" {
@@ -172,5 +280,39 @@ test "a pattern server that fails prints no pattern" {
   with_servers(() => {
     set_peer("patterns", each(:down, :stall, :drop, :status(404), :status(503)))
     expect_refusal("pääsuke 1998 small", 3, "can't get the symbol table")
+  })
+}
+
+test "no pattern is printed without its errata" {
+  with_servers(() => {
+    set_peer("errata", each(:down, :stall, :drop, :status(404), :status(503)))
+    expect_refusal("pääsuke 1998 small", 3, "can't get the corrections")
+  })
+}
+
+test "a damaged correction isn't skipped" {
+  with_servers(() => {
+    (good, bad) = each(("approved", "aproved"), (`"edition": "1998", `, ""), ("}", ""))
+    set_border_errata([fix("E1", "k6", "p6").replace(good, bad)])
+    expect_refusal("pääsuke 1998 small", 3, `can't get the corrections to "ridge"`)
+  })
+}
+
+test "whatever fails, the knitter gets the whole corrected pattern or is told" {
+  with_servers(() => {
+    set_border_errata([fix("E1", "k6", "p6")])
+    whole = run_command("pääsuke 1998 small")
+    expect whole.stdout.contains("Row 1, corrected: p6")
+
+    set_peer(each("patterns", "errata"), :flaky(20))
+    run = simulate(() => run_command("pääsuke 1998 small"))
+    match run.exit_code {
+      3 => expect run.stdout == ""
+      // The simulation can also break standard output, after both servers have answered.
+      101 => expect run.stderr.contains("output is incomplete")
+        and whole.stdout.starts_with(run.stdout)
+      137 => expect whole.stdout.starts_with(run.stdout)  // It can kill the command, too.
+      else => expect run == whole
+    }
   })
 }

@@ -2,6 +2,7 @@
 // memory doesn't grow with the shawl's length.
 import io
 import printf
+import ./errata { Correction, Published, Ruling }
 import ./needles { Needles, Reading, Verdict }
 import ./notation { Tokens }
 import ./shawl { Section, Shawl }
@@ -36,6 +37,22 @@ fn write_section(
   motif = section.motif
   write_line("", add)
   write_line("{section.part.title}: {motif.name}, designed by {motif.designer}", add)
+
+  var rows = List<Row>()
+  for index, text in motif.rows {
+    published = Published {
+      edition: shawl.edition,
+      number: index + 1,
+      tokens: notation.split(text),
+    }
+
+    rows.push(Row(published, section.corrections, shawl.symbols))
+  }
+
+  for correction in section.corrections {
+    if correction.is_approved_for(shawl.edition) { write_line(fate_of(correction, rows), add) }
+  }
+
   match section.plan.start {
     :cast_on(count) => {
       needles = Needles(count)
@@ -48,22 +65,34 @@ fn write_section(
     :carry_on => write_line("Carry on with the stitches on the needles.", add)
   }
 
-  rows = motif.rows.map(text => Version(notation.split(text), shawl.symbols))
   passes = section.plan.passes
   var flagged = 0
   for pass in 1..=passes {
     if passes > 1 { write_line("Pass {pass} of {passes}", add) }
-    for index, row in rows {
-      verdict = needles.work_row([row.reading])[0]
-      write_version("  Row {index + 1}: ", row, verdict, add)
-      if verdict is not :adds_up(_) { flagged += 1 }
+    for row in rows {
+      verdicts = needles.work_row(row.versions.map(version => version.reading))
+      write_row(row, verdicts, add)
+      if row.ruling.outcome is :conflict or verdicts[0] is not :adds_up(_) { flagged += 1 }
     }
   }
 
   flagged
 }
 
-// One wording of a row, read once for all of the motif's passes.
+// A motif's row, corrected and read once for all of its passes. In a conflict it has a version for
+// each of the ruling's proposals, and otherwise it has just one.
+type Row { number: Int, ruling: Ruling, versions: List<Version> }
+
+fn Row.new(published: Published, corrections: [Correction], symbols: Symbols) -> Row {
+  ruling = errata.rule_on(published, corrections)
+  versions: List<Version> = match ruling.outcome {
+    :as_published | :corrected => [Version(ruling.tokens, symbols)]
+    :conflict => ruling.proposals.map(proposal => Version(proposal.tokens, symbols))
+  }
+
+  Row { number: published.number, ruling, versions }
+}
+
 type Version { tokens: Tokens, reading: Reading }
 
 fn Version.new(take tokens: Tokens, symbols: Symbols) -> Version {
@@ -74,11 +103,51 @@ fn Version.new(take tokens: Tokens, symbols: Symbols) -> Version {
   Version { tokens, reading: :readable(shape) }
 }
 
-fn write_version(label: Str, version: Version, verdict: Verdict, add: fn([u8]) fails io.Error) {
+// Credits an approved correction's author, and says what became of it.
+fn fate_of(correction: Correction, rows: [Row]) -> Text {
+  number = correction.row
+  credit = "Correction {correction.id} by {correction.author}"
+  if not 1 <= number <= rows.size { return "{credit} isn't applied: there's no row {number}." }
+
+  ruling = rows[number - 1].ruling
+  if not ruling.proposals.any(proposal => proposal.correction == correction) {
+    "{credit} isn't applied: row {number} doesn't have \"{correction.original}\"."
+  } else if ruling.outcome is :conflict {
+    "{credit} isn't applied: see the conflict at row {number}."
+  } else {
+    change = "\"{correction.original}\" becomes \"{correction.replacement}\""
+    "{credit} is applied to row {number}: {change}."
+  }
+}
+
+fn write_row(row: Row, verdicts: [Verdict], add: fn([u8]) fails io.Error) {
+  match row.ruling.outcome {
+    :as_published => write_version("  ", "Row {row.number}", row.versions[0], verdicts[0], add)
+    :corrected =>
+      write_version("  ", "Row {row.number}, corrected", row.versions[0], verdicts[0], add)
+    :conflict => {
+      write_line("  Row {row.number}, as published: {notation.join(row.ruling.tokens)}", add)
+      write_line("    !! Conflict: it can be corrected in different ways, and none is chosen.", add)
+      for at, proposal in row.ruling.proposals {
+        correction = proposal.correction
+        label = "With {correction.id} by {correction.author}"
+        write_version("       ", label, row.versions[at], verdicts[at], add)
+      }
+    }
+  }
+}
+
+fn write_version(
+  indent: Str,
+  label: Str,
+  version: Version,
+  verdict: Verdict,
+  add: fn([u8]) fails io.Error,
+) {
   work = verdict.work()
   counts = if work is some(known) { "{known.tally.uses} → {known.tally.creates}" } else { "?" }
-  write_line("{label}{notation.join(version.tokens, work?.repeats)}  [{counts}]", add)
-  if flag_for(verdict) is some(flag) { write_line("    !! {flag}", add) }
+  write_line("{indent}{label}: {notation.join(version.tokens, work?.repeats)}  [{counts}]", add)
+  if flag_for(verdict) is some(flag) { write_line("{indent}  !! {flag}", add) }
 }
 
 fn flag_for(verdict: Verdict) -> Text? {

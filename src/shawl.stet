@@ -1,5 +1,6 @@
 // A shawl in one edition and size, and the pieces that the guild publishes it in.
 import json { Json }
+import ./errata { Correction }
 import ./stitches { Symbols, Times }
 
 pub type Name = Text where not it.is_blank(), "can't be blank"
@@ -19,7 +20,7 @@ pub type Start = cast_on(Size) | pick_up(Size) | carry_on
 // `passes` is how many times the motif's rows are worked.
 pub data Plan is Json { start: Start, passes: Times }
 
-pub data Section { part: Part, motif: Motif, plan: Plan }
+pub data Section { part: Part, motif: Motif, plan: Plan, corrections: List<Correction> }
 
 pub data Shawl {
   title: Name,
