@@ -1,4 +1,4 @@
-// lace PATTERN EDITION SIZE
+// lace [--expand] PATTERN EDITION SIZE
 //
 // Fetches a shawl pattern and its errata, checks its stitch counts and prints it.
 import cli
@@ -16,7 +16,12 @@ import ./shawl { Name, Part, Section, Shawl }
 
 // Prints a shawl pattern with its corrections, and checks its stitch counts. LACE_PATTERNS_URL and
 // LACE_ERRATA_URL say where the guild's two servers are.
-data Options { pattern: Name, edition: Name, size: Name }
+data Options {
+  pattern: Name,
+  edition: Name,
+  size: Name,
+  expand: Bool,  // write out the repeats inside each row
+}
 
 Options is cli.Cli { pattern as "PATTERN", edition as "EDITION", size as "SIZE" }
 
@@ -82,8 +87,9 @@ fn run(options: Options) -> Int {
   // The pool is quiet because a failed call is reported once, by main.
   shawl = with Http = client.new_pool(quiet: true) { assemble(options, patterns, errata) }
 
+  style: report.Style = if options.expand { :expanded } else { :compact }
   var flagged = 0
-  io.with_stdout(add => flagged = report.write(shawl, add)) catch e {
+  io.with_stdout(add => flagged = report.write(shawl, style, add)) catch e {
     fail Failure.output_lost("the output is incomplete: {e.text()}")
   }
 

@@ -157,6 +157,20 @@ test "an unknown symbol is flagged, and so is the row that depends on it" {
   })
 }
 
+test "--expand writes out the repeats of each row that can be counted" {
+  with_servers(() => {
+    written_out = small_shawl
+      .replace("*yo, k2tog* x2", "yo, k2tog, yo, k2tog")
+      .replace("*p* x6", "p, p, p, p, p, p")
+      .replace("(k2, yo) x2", "k2, yo, k2, yo")
+    expect run_command("--expand pääsuke 1998 small") == CommandResult { stdout: written_out }
+
+    set_border(["(oops) x2", "*p*"])
+    output = run_command("--expand pääsuke 1998 small").stdout
+    expect output.contains("Row 1: (oops) x2  [?]") and output.contains("Row 2: *p*  [?]")
+  })
+}
+
 // ## Corrections
 
 test "a correction mends its row, and its author is credited" {

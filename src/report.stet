@@ -8,15 +8,20 @@ import ./notation { Tokens }
 import ./shawl { Section, Shawl }
 import ./stitches { Symbols }
 
+// Whether the repeats inside a row are shown with their counts, or written out.
+pub type Style = compact | expanded
+
 // Returns the number of rows that were flagged.
-pub fn write(shawl: Shawl, add: fn([u8]) fails io.Error) -> Int {
+pub fn write(shawl: Shawl, style: Style, add: fn([u8]) fails io.Error) -> Int {
   write_line(shawl.title, add)
   write_line("Designed by {shawl.designer}", add)
   write_line("Edition {shawl.edition}, size {shawl.size}", add)
   write_line("Each row ends with [stitches used → stitches created].", add)
 
   var needles = Needles(none), flagged = 0
-  for section in shawl.sections { flagged += write_section(section, shawl, edit needles, add) }
+  for section in shawl.sections {
+    flagged += write_section(section, shawl, style, edit needles, add)
+  }
 
   write_line("", add)
   if flagged == 0 {
@@ -31,6 +36,7 @@ pub fn write(shawl: Shawl, add: fn([u8]) fails io.Error) -> Int {
 fn write_section(
   section: Section,
   shawl: Shawl,
+  style: Style,
   edit needles: Needles,
   add: fn([u8]) fails io.Error,
 ) -> Int {
@@ -71,7 +77,7 @@ fn write_section(
     if passes > 1 { write_line("Pass {pass} of {passes}", add) }
     for row in rows {
       verdicts = needles.work_row(row.versions.map(version => version.reading))
-      write_row(row, verdicts, add)
+      write_row(row, verdicts, style, add)
       if row.ruling.outcome is :conflict or verdicts[0] is not :adds_up(_) { flagged += 1 }
     }
   }
@@ -93,14 +99,16 @@ fn Row.new(published: Published, corrections: [Correction], symbols: Symbols) ->
   Row { number: published.number, ruling, versions }
 }
 
-type Version { tokens: Tokens, reading: Reading }
+// `steps` is none if the tokens can't be read.
+type Version { tokens: Tokens, steps: stitches.Row?, reading: Reading }
 
 fn Version.new(take tokens: Tokens, symbols: Symbols) -> Version {
-  shape = stitches.read(tokens, symbols).shape() catch problem {
-    return Version { tokens, reading: :unreadable(problem) }
+  {
+    steps = stitches.read(tokens, symbols)
+    Version { tokens, steps, reading: :readable(steps.shape()) }
+  } catch problem {
+    Version { tokens, steps: none, reading: :unreadable(problem) }
   }
-
-  Version { tokens, reading: :readable(shape) }
 }
 
 // Credits an approved correction's author, and says what became of it.
@@ -120,18 +128,19 @@ fn fate_of(correction: Correction, rows: [Row]) -> Text {
   }
 }
 
-fn write_row(row: Row, verdicts: [Verdict], add: fn([u8]) fails io.Error) {
+fn write_row(row: Row, verdicts: [Verdict], style: Style, add: fn([u8]) fails io.Error) {
   match row.ruling.outcome {
-    :as_published => write_version("  ", "Row {row.number}", row.versions[0], verdicts[0], add)
+    :as_published =>
+      write_version("  ", "Row {row.number}", row.versions[0], verdicts[0], style, add)
     :corrected =>
-      write_version("  ", "Row {row.number}, corrected", row.versions[0], verdicts[0], add)
+      write_version("  ", "Row {row.number}, corrected", row.versions[0], verdicts[0], style, add)
     :conflict => {
       write_line("  Row {row.number}, as published: {notation.join(row.ruling.tokens)}", add)
       write_line("    !! Conflict: it can be corrected in different ways, and none is chosen.", add)
       for at, proposal in row.ruling.proposals {
         correction = proposal.correction
         label = "With {correction.id} by {correction.author}"
-        write_version("       ", label, row.versions[at], verdicts[at], add)
+        write_version("       ", label, row.versions[at], verdicts[at], style, add)
       }
     }
   }
@@ -142,11 +151,24 @@ fn write_version(
   label: Str,
   version: Version,
   verdict: Verdict,
+  style: Style,
   add: fn([u8]) fails io.Error,
 ) {
+  write_text("{indent}{label}: ", add)
   work = verdict.work()
+  if style is :expanded and work is some(known) and version.steps is some(steps) {
+    var separator: Str = ""
+    steps.expand(known.repeats else 1, word => {
+      add(separator)
+      write_text(word, add)
+      separator = ", "
+    })
+  } else {
+    write_text(notation.join(version.tokens, work?.repeats), add)
+  }
+
   counts = if work is some(known) { "{known.tally.uses} → {known.tally.creates}" } else { "?" }
-  write_line("{indent}{label}: {notation.join(version.tokens, work?.repeats)}  [{counts}]", add)
+  write_line("  [{counts}]", add)
   if flag_for(verdict) is some(flag) { write_line("{indent}  !! {flag}", add) }
 }
 
@@ -162,8 +184,10 @@ fn flag_for(verdict: Verdict) -> Text? {
 
 fn stitch_count(count: Int) -> Text { count.with_noun("stitch", "stitches") }
 
-// Lines hold other people's text, which mustn't be able to forge a row or hide a flag.
+// Other people's text mustn't be able to forge a row or hide a flag.
+fn write_text(text: Str, add: fn([u8]) fails io.Error) { add(printf.replace_control_chars(text)) }
+
 fn write_line(text: Str, add: fn([u8]) fails io.Error) {
-  add(printf.replace_control_chars(text))
+  write_text(text, add)
   add("\n")
 }

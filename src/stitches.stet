@@ -183,3 +183,21 @@ pub fn Row.shape(self) -> Shape {
   starred = RepeatTally.of(count(@starred)) else fail Unreadable.repeat_uses_nothing
   Shape { once, starred }
 }
+
+// ## Expanding
+
+// Passes on the row's instructions in the order that they're worked, with every repeat written out.
+pub fn Row.expand<E>(self, repeats: Times, visit: fn(Str) fails E) {
+  expand_steps(@before, visit)
+  for _ in 0..repeats { expand_steps(@starred, visit) }
+  expand_steps(@after, visit)
+}
+
+fn expand_steps<E>(steps: [Step], visit: fn(Str) fails E) {
+  for step in steps {
+    match step {
+      :instruction(word, _) => visit(word)
+      :group(inner, times) => for _ in 0..times { expand_steps(inner, visit) }
+    }
+  }
+}

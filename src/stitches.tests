@@ -51,3 +51,47 @@ test "absurd rows are refused without a crash" {
 test "any text is either counted or refused" (text: Text) {
   _ = shape_of(text) catch e { expect not e.reason().is_empty() }
 }
+
+fn expanded(text: Str, repeats: Times) -> List<Text> {
+  var words = List<Text>()
+  read(notation.split(text), helpers.symbols()).expand(repeats, word => words.push(word))
+  words
+}
+
+test "repeats are written out in the order that they're worked" {
+  expect expanded("k3, *yo, (ssk, p) x2*, k", 2).join(" ") == "k3 yo ssk p ssk p yo ssk p ssk p k"
+}
+
+type Word = k | yo | k2tog | nupp
+type Small = Int where 1 <= it <= 4
+
+// A row is built from the inside out, by adding a word or by bracketing all that's there so far.
+type Move = prepend(Word) | append(Word) | bracket(Small)
+
+test "reading, counting and expanding agree with a row that's written out by hand" (
+  first: Word,
+  moves: [Move; 7],
+) {
+  var text: Text = first.name, words: List<Text> = [first.name]
+  for move in moves {
+    match move {
+      :prepend(word) => {
+        text = "{word.name}, {text}"
+        words.insert(0, word.name)
+      }
+      :append(word) => {
+        text += ", {word.name}"
+        words.push(word.name)
+      }
+      :bracket(times) => {
+        text = "({text}) x{times}"
+        words = List.filled(times, words).join([])
+      }
+    }
+  }
+
+  symbols = helpers.symbols()
+  expect expanded(text, 1) == words
+  expect counts_of(text)
+    == (words.sum(word => symbols[word].uses), words.sum(word => symbols[word].creates))
+}
