@@ -269,6 +269,8 @@ test "a wrong name, edition, size or setting is the user's to mend" {
     expect_refusal("owl 1998 small", 2, `there's no pattern "owl" in edition 1998`)
     expect_refusal("pääsuke 2011 small", 2, `there's no pattern "pääsuke" in edition 2011`)
     expect_refusal("pääsuke 1998 huge", 2, `there's no size "huge". The sizes are: small, odd`)
+    expect_refusal(".. 1998 small", 2, "there's no pattern")
+    expect_refusal("pääsuke ../../symbols small", 2, "there's no pattern")
     expect_refusal("pääsuke 1998", 2, "SIZE")
     expect_refusal("LACE_PATTERNS_URL=nowhere pääsuke 1998 small", 2, "LACE_PATTERNS_URL")
   })

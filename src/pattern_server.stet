@@ -32,14 +32,14 @@ pub fn ByPart.of(self, part: Part) -> read T {
 // Returns none if the guild has no such pattern in this edition.
 pub fn PatternServer.pattern(self, name: Str, edition: Str) -> Pattern? {
   @api.get_json<Pattern>(
-    "/patterns/{name}/{edition}.json"
+    "/patterns/{web.path_safe(name)}/{web.path_safe(edition)}.json"
   ) catch error.Error { cause: :missing, .. } {
     none
   }
 }
 
 pub fn PatternServer.motif(self, name: Str, edition: Str) -> Motif {
-  @api.get_json<Motif>("/motifs/{name}/{edition}.json")
+  @api.get_json<Motif>("/motifs/{web.path_safe(name)}/{web.path_safe(edition)}.json")
 }
 
 pub fn PatternServer.symbols(self) -> Symbols { @api.get_json<Symbols>("/symbols.json") }
