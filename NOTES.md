@@ -21,3 +21,17 @@
 5. A row's counts are those of its stitches with every repeat written out, by the guild's table.
 6. If a server fails, I get no pattern, and never one that silently lacks its corrections.
 7. The designers of the pattern and of each motif are always credited.
+
+## Other rules
+- Symbols, editions, sizes and quotes are compared exactly: `K3` isn't `k3`, nor is `k, k, k`.
+- A correction is compared with the published row, never with what another correction made of it.
+- An empty quote fits nothing. An empty replacement deletes the quoted stitches.
+- A correction that doesn't fit is mentioned, but doesn't flag its row or change the exit code.
+- Corrections that aren't approved, or are for another edition, aren't mentioned at all.
+- One damaged correction, even an unapproved one, fails the run, since it might have mattered.
+- A row is flagged, and counted in the last line, once for each pass.
+- Brackets nested about 100 deep, or 2^56 stitches, make a row one that can't be counted.
+- A call is tried up to three times, for 10 seconds each. It follows no redirect, and a response
+  can be at most 16 MiB, which is the HTTP library's limit.
+- Control characters in a server's text are printed as U+FFFD.
+- If the output can't be written, the exit code is 101, or 141 for a closed pipe.

@@ -1,0 +1,8 @@
+{
+  "name": "Eyelet Ridge",
+  "designer": "Salme Saar",
+  "rows": [
+    "k, *yo, k*",
+    "*k*"
+  ]
+}
