@@ -83,6 +83,14 @@ fn set_border_errata(corrections: [Text]) {
   Peers.put("errata/corrections/ridge.json", "[{corrections.join(", ")}]")
 }
 
+// The small shawl's motifs, each with some stitches from its first row and others of the same
+// count.
+table Linked | file: Str | title: Str | designer: Str | quote: Str  | same_count: Str {
+  center     | "leaf"    | "Leaf"     | "Leili"       | "yo, k2tog" | "k2tog, yo"
+  border     | "ridge"   | "Ridge"    | "Salme"       | "k6"        | "p6"
+  edging     | "peaks"   | "Peaks"    | "Linda"       | "k2"        | "p2"
+}
+
 fn expect_refusal(arguments: Str, exit_code: Int, message: Str) {
   run = run_command(arguments)
   expect run.stderr.contains(message)
@@ -157,6 +165,30 @@ test "an unknown symbol is flagged, and so is the row that depends on it" {
   })
 }
 
+test "a row that's flagged only in a later pass is counted" {
+  with_servers(() => {
+    Peers.put("patterns/motifs/leaf/1998.json", motif("Leaf", "Leili", ["k6, yo"]))
+    set_border(["*p*"])
+    run = run_command("pääsuke 1998 small")
+    expect run.exit_code == 1 and run.stdout.count("  !! ") == 1
+    expect run.stdout.ends_with("Check the 1 row flagged with !! before you knit.\n")
+  })
+}
+
+test "each kind of flag is counted, in every pass and section" {
+  with_servers(() => {
+    // The first row can't be counted, the next two aren't checked, and the last is a miscount.
+    linked = each(Linked.all)
+    rows: List<Text> = ["oops", "*p*", "k5", "k4, yo2"]
+    Peers.put("patterns/motifs/{linked.file}/1998.json", motif(linked.title, linked.designer, rows))
+    flagged = if linked is :center { 8 } else { 4 }
+
+    run = run_command("pääsuke 1998 small")
+    expect run.exit_code == 1 and run.stdout.count("  !! ") == flagged
+    expect run.stdout.ends_with("Check the {flagged} rows flagged with !! before you knit.\n")
+  })
+}
+
 test "--expand writes out the repeats of each row that can be counted" {
   with_servers(() => {
     written_out = small_shawl
@@ -186,6 +218,24 @@ test "a correction mends its row, and its author is credited" {
         Row 1, corrected: k2, yo, k2tog, k2  [6 → 6]
 
       """)
+  })
+}
+
+test "each motif gets its own corrections, and no other's" {
+  with_servers(() => {
+    linked = each(Linked.all)
+    fixes = Linked.all.map(other => fix(other.name, other.quote, other.same_count))
+    Peers.put("errata/corrections/{linked.file}.json", "[{fixes.join(", ")}]")
+
+    run = run_command("pääsuke 1998 small")
+    expect run.exit_code == 0
+    for other in Linked.all {
+      section = run.stdout.split_text("\n\n").get(Int(other) + 1) else panic("a section is missing")
+      expect section.count("Correction ") == if other == linked { 3 } else { 0 }
+      expect section.contains("Correction {other.name} by Mari is applied") == (other == linked)
+      expect section.contains("Row 1, corrected: ") == (other == linked)
+      expect section.contains(other.same_count) == (other == linked)
+    }
   })
 }
 
@@ -254,6 +304,36 @@ test "a conflict is flagged even if every version adds up" {
   })
 }
 
+test "every version of a conflict is shown under its own name, with or without --expand" {
+  with_servers(() => {
+    set_border_errata([
+      fix("E1", "k6", "*k2, p*"),
+      fix("E2", "k6", "(p, k) x3").replace("Mari", "Kadri"),
+      fix("E3", "k6", "(k2tog) x2").replace("Mari", "Tiiu"),
+      fix("E4", "k6", "(oops) x2").replace("Mari", "Anu"),
+    ])
+    conflict = """
+        Row 1, as published: k6
+          !! Conflict: it can be corrected in different ways, and none is chosen.
+             With E1 by Mari: *k2, p* x2  [6 → 6]
+             With E2 by Kadri: (p, k) x3  [6 → 6]
+             With E3 by Tiiu: (k2tog) x2  [4 → 2]
+               !! Doesn't add up: it uses 4 stitches, with 6 on the needles.
+             With E4 by Anu: (oops) x2  [?]
+               !! Can't be counted: "oops" isn't in the symbol table.
+
+      Edging
+      """
+    expect run_command("pääsuke 1998 small").stdout.contains(conflict)
+
+    written_out = conflict
+      .replace("*k2, p* x2", "k2, p, k2, p")
+      .replace("(p, k) x3", "p, k, p, k, p, k")
+      .replace("(k2tog) x2", "k2tog, k2tog")
+    expect run_command("--expand pääsuke 1998 small").stdout.contains(written_out)
+  })
+}
+
 test "a member's text can't forge a row or steer the terminal" {
   with_servers(() => {
     set_border_errata([fix("E1\n  Row 9: k{Char(27)}[8m", "k6", "p6")])
@@ -273,6 +353,8 @@ test "a wrong name, edition, size or setting is the user's to mend" {
     expect_refusal("pääsuke ../../symbols small", 2, "there's no pattern")
     expect_refusal("pääsuke 1998", 2, "SIZE")
     expect_refusal("LACE_PATTERNS_URL=nowhere pääsuke 1998 small", 2, "LACE_PATTERNS_URL")
+    expect_refusal("LACE_ERRATA_URL=nowhere pääsuke 1998 small", 2, "LACE_ERRATA_URL")
+    expect_refusal("LACE_ERRATA_URL= pääsuke 1998 small", 2, "LACE_ERRATA_URL isn't set")
   })
 }
 
@@ -303,6 +385,27 @@ test "no pattern is printed without its errata" {
   with_servers(() => {
     set_peer("errata", each(:down, :stall, :drop, :status(404), :status(503)))
     expect_refusal("pääsuke 1998 small", 3, "can't get the corrections")
+  })
+}
+
+test "no pattern is printed if just one motif's errata are missing or aren't a whole list" {
+  with_servers(() => {
+    file = each(Linked.all).file
+    body: Str? = each(none, "", "null", `{}`, "[", "[][]")
+    match body {
+      some(text) => Peers.put("errata/corrections/{file}.json", text)
+      none => Peers.remove("errata/corrections/{file}.json")
+    }
+
+    expect_refusal("pääsuke 1998 small", 3, "can't get the corrections to \"{file}\"")
+  })
+}
+
+test "a correction that lacks a field isn't given a default" {
+  with_servers(() => {
+    field = each("id", "author", "status", "edition", "row", "original", "replacement")
+    set_border_errata([fix("E1", "k6", "p6").replace("\"{field}\":", `"other":`)])
+    expect_refusal("pääsuke 1998 small", 3, "[0].{field}")
   })
 }
 
