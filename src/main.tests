@@ -1,8 +1,10 @@
 // These tests run the real main against fake servers, on a simulated network and clock.
 import json
+import random
 import server/scenarios {
   CommandResult, FakeResponse, PeerRequest, Peers, peer_address, run_command, set_peer,
 }
+import ./model { Piece }
 
 with scenarios
 
@@ -339,6 +341,110 @@ test "a member's text can't forge a row or steer the terminal" {
     set_border_errata([fix("E1\n  Row 9: k{Char(27)}[8m", "k6", "p6")])
     output = run_command("pääsuke 1998 small").stdout
     expect output.contains("Row 9") and not output.contains("\n  Row 9") and not output.has(27)
+  })
+}
+
+// ## Against the model
+
+// Most rows are a starred repeat and little else, so that long runs of them add up.
+fn random_row(edit rng: random.Rng) -> model.Row {
+  if rng.below(3) == 0 { return [:purl_across] }
+
+  var row = model.Row()
+  for _ in 0..=rng.below(3) { row.push(Piece.all[rng.below(Piece.all.size)]) }
+  row
+}
+
+// Most corrections fit, and a motif has few rows, so that they often meet.
+fn random_erratum(edit rng: random.Rng, id: Str, rows: [model.Row]) -> model.Erratum {
+  index = rng.below(rows.size)
+  start = rng.below(rows[index].size)
+  var erratum = model.Erratum {
+    id,
+    status: "approved",
+    edition: "1998",
+    row: index + 1,
+    original: rows[index][start..].first_items(1 + rng.below(2)),
+    replacement: random_row(edit rng).first_items(rng.below(4)),
+  }
+
+  match rng.below(12) {
+    0 => erratum.status = ["pending", "rejected", "withdrawn"][rng.below(3)]
+    1 => erratum.edition = "2011"
+    2 => erratum.row = rng.below(5)
+    3 => erratum.original = random_row(edit rng).first_items(rng.below(3))
+    else => {}
+  }
+
+  erratum
+}
+
+fn random_section(edit rng: random.Rng, part: Str) -> model.Section {
+  var rows = List<model.Row>(), errata = List<model.Erratum>()
+  for _ in 0..=rng.below(3) { rows.push(random_row(edit rng)) }
+  for number in 0..rng.below(3) * rng.below(4) {
+    errata.push(random_erratum(edit rng, "{part}{number}", rows))
+  }
+
+  start: model.Start = match rng.below(if part == "Center" { 2 } else { 5 }) {
+    0 => :cast_on(rng.below(16))
+    1 => :pick_up(rng.below(16))
+    else => :carry_on
+  }
+
+  model.Section { part, start, passes: 1 + rng.below(3), rows, errata }
+}
+
+fn erratum_json(erratum: model.Erratum) -> Text {
+  fix(erratum.id, model.text_of(erratum.original), model.text_of(erratum.replacement))
+    .replace("Mari", "{erratum.id}'s author")
+    .replace("approved", erratum.status)
+    .replace("1998", erratum.edition)
+    .replace(`"row": 1`, "\"row\": {erratum.row}")
+}
+
+// Each motif is named after its part.
+fn publish(sections: [model.Section]) {
+  var plans = List<Text>()
+  for section in sections {
+    part = section.part
+    rows = section.rows.map(row => model.text_of(row))
+    Peers.put("patterns/motifs/{part}/1998.json", motif("{part} motif", "{part} designer", rows))
+    Peers.put("errata/corrections/{part}.json", "[{section.errata.map(erratum_json).join(", ")}]")
+
+    start = match section.start {
+      :cast_on(count) => "\{\"cast_on\": {count}\}"
+      :pick_up(count) => "\{\"pick_up\": {count}\}"
+      :carry_on => `"carry_on"`
+    }
+
+    plans.push("\"{part.lower_ascii()}\": \{\"start\": {start}, \"passes\": {section.passes}\}")
+  }
+
+  Peers.put(
+    "patterns/patterns/shawl/1998.json",
+    `{"title": "Shawl", "designer": "Aino", `
+      + `"motifs": {"center": "Center", "border": "Border", "edging": "Edging"}, `
+      + "\"sizes\": \{\"small\": \{{plans.join(", ")}\}\}\}",
+  )
+}
+
+test "every line and the exit code are the model's, for random shawls and errata" (seed: u64) {
+  with_servers(() => {
+    var rng = random.new(seed)
+    for _ in 0..5 {
+      sections: List<model.Section> = [
+        random_section(edit rng, "Center"),
+        random_section(edit rng, "Border"),
+        random_section(edit rng, "Edging"),
+      ]
+      publish(sections)
+      for option in ["", "--expand "] {
+        expected = model.printout(sections, is_expanded: option != "")
+        expect run_command("{option}shawl 1998 small")
+          == CommandResult { stdout: expected.text, exit_code: expected.exit_code }
+      }
+    }
   })
 }
 
