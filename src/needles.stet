@@ -14,6 +14,11 @@ pub type Verdict =
 
 // Returns none if it can't be known how many stitches the row leaves.
 pub fn Verdict.work(self) -> Work? {
+  // The other claims read a verdict through this function, so it mustn't hide any work from them.
+  claim if self is :adds_up(work) | :miscount(_, work) { result == work }
+  claim if self is :unchecked(work) { result == work }
+  claim if self is :uncountable(_) { result is none }
+
   match self {
     :adds_up(work) | :miscount(_, work) => work
     :unchecked(work) => work
@@ -77,6 +82,31 @@ fn judge(version: Reading, available: Size?) -> Verdict {
         and creates(shape, repeats) < 1 << 56 {
       result is :adds_up(_)
     }
+  }
+
+  // A miscount is real, and names the stitches that are there.
+  claim if result is :miscount(count, work) { available == count and work.tally.uses != count }
+
+  // A row goes unchecked only if the count is unknown, and gives one again unless it has a star.
+  claim (result is :unchecked(_)) == (version is :readable(_) and available is none)
+  claim if result is :unchecked(work) and version is :readable(shape) {
+    work?.leaves == if shape.starred is none { shape.once.creates } else { none }
+  }
+
+  // No stitch is lost by a starred repeat that doesn't come out even, and it stops only when
+  // there are too few for another turn.
+  claim if result is :miscount(count, work) and version is :readable(shape) {
+    match shape.starred {
+      some(turn) => work.leaves == work.tally.creates + max(count - work.tally.uses, 0)
+        and count < work.tally.uses + turn.uses
+        and (work.tally.uses < count or work.repeats == 1)
+      none => work.leaves == work.tally.creates
+    }
+  }
+
+  // The number of repeats is given exactly when the row has a star to print it after.
+  claim if result.work() is some(work) and version is :readable(shape) {
+    (work.repeats is none) == (shape.starred is none)
   }
 
   shape = match version {

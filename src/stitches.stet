@@ -106,9 +106,25 @@ fn Reader.close(edit self, opener: Str, with_token: Str) {
 
 fn parse_times(digits: Str) -> Times? { Times.of(try digits.parse_digits(10)) }
 
+// Whether the guild's table gives a word these counts.
+spec fn means(word: Str, tally: Tally, symbols: Symbols) -> Bool {
+  if symbols.get(word) is some(listed) { return tally == listed }
+  any symbol, each in symbols {
+    word.starts_with(symbol)
+      and word.bytes[symbol.size..].parse_digits(10) is some(times)
+      and tally.uses == times * each.uses
+      and tally.creates == times * each.creates
+  }
+}
+
 // A word is a symbol, or a symbol and a count, as in "k3". The table is asked first, since a
 // symbol such as "m1" may itself end in a digit.
 fn instruction(word: Str, symbols: Symbols) -> Step {
+  claim if symbols.has(word) { succeeds }
+  claim if succeeds {
+    result is :instruction(named, tally) and named == word and means(word, tally, symbols)
+  }
+
   if symbols.get(word) is some(tally) { return :instruction(word, tally) }
 
   digits_start = (word.bytes.find_last_where(byte => not byte.is_digit()) else -1) + 1
@@ -139,6 +155,18 @@ pub spec fn is_total(total: Tally, work: [Tally]) -> Bool {
   total.uses == work.sum(each => each.uses) and total.creates == work.sum(each => each.creates)
 }
 
+pub spec fn is_countable(work: [Tally]) -> Bool {
+  work.sum(each => each.uses) <= 1 << 56 and work.sum(each => each.creates) <= 1 << 56
+}
+
+// The first steps of a row have no more stitches than all of it.
+proof fn has_no_more_stitches(steps: [Step], end: Int) {
+  require 0 <= end <= steps.size
+  claim if is_countable(written_out(steps)) { is_countable(written_out(steps[..end])) }
+
+  if end < steps.size { has_no_more_stitches(steps[..steps.size - 1], end) }
+}
+
 pub fn Tally.plus(self, other: Tally) -> Tally {
   Tally {
     uses: Size.of(@uses + other.uses) else fail Unreadable.too_many,
@@ -155,10 +183,13 @@ pub fn Tally.times(self, times: Times) -> Tally {
 
 fn count(steps: [Step]) -> Tally {
   claim if succeeds { is_total(result, written_out(steps)) }
+  claim succeeds == is_countable(written_out(steps))
 
   var total = Tally { uses: 0, creates: 0 }
   for at, step in steps {
     invariant is_total(total, written_out(steps[..at]))
+
+    proof has_no_more_stitches(steps, at + 1)
 
     total = total.plus(match step {
       :instruction(_, tally) => tally
@@ -176,6 +207,12 @@ pub fn Row.shape(self) -> Shape {
       none => @starred.is_empty()
     }
   }
+
+  // A row is refused only if it has too many stitches, or a starred repeat that would never end.
+  claim succeeds
+    == (is_countable(written_out(@before) + written_out(@after))
+      and is_countable(written_out(@starred))
+      and (@starred.is_empty() or written_out(@starred).sum(each => each.uses) > 0))
 
   once = count(@before).plus(count(@after))
   if @starred.is_empty() { return Shape { once, starred: none } }
