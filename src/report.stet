@@ -88,8 +88,19 @@ fn write_section(
 // A motif's row, corrected and read once for all of its passes. In a conflict it has a version for
 // each of the ruling's proposals, and otherwise it has just one.
 type Row { number: Int, ruling: Ruling, versions: List<Version> }
+  claim @versions.size > 0
+  claim if @ruling.outcome is :conflict {
+    @versions.size == @ruling.proposals.size
+      and every at, version in @versions { version.tokens == @ruling.proposals[at].tokens }
+  } else {
+    @versions.size == 1 and @versions[0].tokens == @ruling.tokens
+  }
 
 fn Row.new(published: Published, corrections: [Correction], symbols: Symbols) -> Row {
+  claim result.number == published.number
+  claim result.ruling == errata.rule_on(published, corrections)
+  claim every version in result.versions { version == Version(version.tokens, symbols) }
+
   ruling = errata.rule_on(published, corrections)
   versions: List<Version> = match ruling.outcome {
     :as_published | :corrected => [Version(ruling.tokens, symbols)]
@@ -103,6 +114,14 @@ fn Row.new(published: Published, corrections: [Correction], symbols: Symbols) ->
 type Version { tokens: Tokens, steps: stitches.Row?, reading: Reading }
 
 fn Version.new(take tokens: Tokens, symbols: Symbols) -> Version {
+  // What's counted, and what --expand writes out, are both read from this version's own tokens.
+  claim result.tokens == old tokens
+  claim if stitches.read(old tokens, symbols) returns steps and steps.shape() returns shape {
+    result.steps == steps and result.reading == :readable(shape)
+  } else {
+    result.steps is none and result.reading is :unreadable(_)
+  }
+
   {
     steps = stitches.read(tokens, symbols)
     Version { tokens, steps, reading: :readable(steps.shape()) }
@@ -129,6 +148,20 @@ fn fate_of(correction: Correction, rows: [Row]) -> Text {
 }
 
 fn write_row(row: Row, verdicts: [Verdict], style: Style, add: fn([u8]) fails io.Error) {
+  proved require verdicts.size == row.versions.size
+
+  // Every version is written once, in order, with its own verdict and under its own name.
+  claim if succeeds { write_version.calls.size == row.versions.size }
+  claim before write_version(_, label, version, verdict, _, _) {
+    at = write_version.calls.size
+    at < row.versions.size
+      and version == row.versions[at]
+      and verdict == verdicts[at]
+      and if row.ruling.outcome is :conflict {
+        label == label_for(row.ruling.proposals[at].correction)
+      }
+  }
+
   match row.ruling.outcome {
     :as_published =>
       write_version("  ", "Row {row.number}", row.versions[0], verdicts[0], style, add)
@@ -138,13 +171,14 @@ fn write_row(row: Row, verdicts: [Verdict], style: Style, add: fn([u8]) fails io
       write_line("  Row {row.number}, as published: {notation.join(row.ruling.tokens)}", add)
       write_line("    !! Conflict: it can be corrected in different ways, and none is chosen.", add)
       for at, proposal in row.ruling.proposals {
-        correction = proposal.correction
-        label = "With {correction.id} by {correction.author}"
+        label = label_for(proposal.correction)
         write_version("       ", label, row.versions[at], verdicts[at], style, add)
       }
     }
   }
 }
+
+fn label_for(correction: Correction) -> Text { "With {correction.id} by {correction.author}" }
 
 fn write_version(
   indent: Str,
