@@ -82,6 +82,8 @@ fn assemble(options: Options, patterns: PatternServer, errata: ErrataServer) -> 
 
 // Returns the number of rows that were flagged.
 fn run(options: Options) -> Int {
+  claim if succeeds { result >= 0 and (result > 0) == (report.write_flag called) }
+
   (patterns, errata) = connect()
 
   // The pool is quiet because a failed call is reported once, by main.
@@ -101,6 +103,12 @@ fn report_error(exit_code: u8, message: Str) -> u8 {
 }
 
 fn main() -> u8 {
+  // A script can trust the exit code to say whether any row has a flag.
+  claim if result == 0 { report.write_flag never called }
+  claim if run returned _ {
+    result == if report.write_flag called { 1 } else { 0 }
+  }
+
   options = cli.read<Options>("lace") catch e { return cli.report(e) }
   flagged = run(options) catch failure {
     return match failure {

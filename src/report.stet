@@ -11,8 +11,19 @@ import ./stitches { Symbols }
 // Whether the repeats inside a row are shown with their counts, or written out.
 pub type Style = compact | expanded
 
+spec fn flagged_rows() -> Int { write_row.calls.count(call => call.result == true) }
+
 // Returns the number of rows that were flagged.
 pub fn write(shawl: Shawl, style: Style, add: fn([u8]) fails io.Error) -> Int {
+  // Every flagged row is counted, so the last line can't call a shawl sound if it has a flag.
+  claim if succeeds {
+    result == flagged_rows() and (result > 0) == (write_flag called)
+  }
+
+  claim if succeeds {
+    last write_line(line, _) returned _ and (line == "Every row adds up.") == (result == 0)
+  }
+
   write_line(shawl.title, add)
   write_line("Designed by {shawl.designer}", add)
   write_line("Edition {shawl.edition}, size {shawl.size}", add)
@@ -40,6 +51,10 @@ fn write_section(
   edit needles: Needles,
   add: fn([u8]) fails io.Error,
 ) -> Int {
+  claim if succeeds {
+    result == flagged_rows() and (result > 0) == (write_flag called)
+  }
+
   motif = section.motif
   write_line("", add)
   write_line("{section.part.title}: {motif.name}, designed by {motif.designer}", add)
@@ -77,8 +92,7 @@ fn write_section(
     if passes > 1 { write_line("Pass {pass} of {passes}", add) }
     for row in rows {
       verdicts = needles.work_row(row.versions.map(version => version.reading))
-      write_row(row, verdicts, style, add)
-      if row.ruling.outcome is :conflict or verdicts[0] is not :adds_up(_) { flagged += 1 }
+      if write_row(row, verdicts, style, add) { flagged += 1 }
     }
   }
 
@@ -88,9 +102,9 @@ fn write_section(
 // A motif's row, corrected and read once for all of its passes. In a conflict it has a version for
 // each of the ruling's proposals, and otherwise it has just one.
 type Row { number: Int, ruling: Ruling, versions: List<Version> }
-  claim @versions.size > 0
   claim if @ruling.outcome is :conflict {
     @versions.size == @ruling.proposals.size
+      and @versions.size > 1
       and every at, version in @versions { version.tokens == @ruling.proposals[at].tokens }
   } else {
     @versions.size == 1 and @versions[0].tokens == @ruling.tokens
@@ -147,8 +161,14 @@ fn fate_of(correction: Correction, rows: [Row]) -> Text {
   }
 }
 
-fn write_row(row: Row, verdicts: [Verdict], style: Style, add: fn([u8]) fails io.Error) {
+// Returns whether the row was flagged.
+fn write_row(row: Row, verdicts: [Verdict], style: Style, add: fn([u8]) fails io.Error) -> Bool {
   proved require verdicts.size == row.versions.size
+
+  // A row has no flag exactly when it has one version, and that adds up.
+  claim if succeeds {
+    result == (write_flag called) and result == (verdicts is not [:adds_up(_)])
+  }
 
   // Every version is written once, in order, with its own verdict and under its own name.
   claim if succeeds { write_version.calls.size == row.versions.size }
@@ -169,13 +189,15 @@ fn write_row(row: Row, verdicts: [Verdict], style: Style, add: fn([u8]) fails io
       write_version("  ", "Row {row.number}, corrected", row.versions[0], verdicts[0], style, add)
     :conflict => {
       write_line("  Row {row.number}, as published: {notation.join(row.ruling.tokens)}", add)
-      write_line("    !! Conflict: it can be corrected in different ways, and none is chosen.", add)
+      write_flag("  ", "Conflict: it can be corrected in different ways, and none is chosen.", add)
       for at, proposal in row.ruling.proposals {
         label = label_for(proposal.correction)
         write_version("       ", label, row.versions[at], verdicts[at], style, add)
       }
     }
   }
+
+  row.ruling.outcome is :conflict or verdicts[0] is not :adds_up(_)
 }
 
 fn label_for(correction: Correction) -> Text { "With {correction.id} by {correction.author}" }
@@ -188,6 +210,8 @@ fn write_version(
   style: Style,
   add: fn([u8]) fails io.Error,
 ) {
+  claim if succeeds { (write_flag called) == (verdict is not :adds_up(_)) }
+
   write_text("{indent}{label}: ", add)
   work = verdict.work()
   if style is :expanded and work is some(known) and version.steps is some(steps) {
@@ -203,7 +227,12 @@ fn write_version(
 
   counts = if work is some(known) { "{known.tally.uses} → {known.tally.creates}" } else { "?" }
   write_line("  [{counts}]", add)
-  if flag_for(verdict) is some(flag) { write_line("{indent}  !! {flag}", add) }
+  if flag_for(verdict) is some(flag) { write_flag(indent, flag, add) }
+}
+
+// Every flag is written here, so that claims can tell whether there was one.
+fn write_flag(indent: Str, flag: Str, add: fn([u8]) fails io.Error) {
+  write_line("{indent}  !! {flag}", add)
 }
 
 fn flag_for(verdict: Verdict) -> Text? {
