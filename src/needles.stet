@@ -31,6 +31,12 @@ pub type Needles { pub readonly count: Size? }
 
 pub fn Needles.new(count: Size?) -> Needles { Needles { count } }
 
+// What's on the needles after a row: the number that all of its versions leave, if there is one.
+pub spec fn left_by(verdicts: [Verdict]) -> Size? {
+  count = try verdicts.first()?.work()?.leaves
+  if every verdict in verdicts { verdict.work()?.leaves == count } { count } else { none }
+}
+
 // Works one row, and returns a verdict on each of its versions. A row has several versions when
 // its corrections conflict.
 pub fn Needles.work_row(edit self, versions: [Reading]) -> List<Verdict> {
@@ -38,6 +44,7 @@ pub fn Needles.work_row(edit self, versions: [Reading]) -> List<Verdict> {
   claim every at in 0..versions.size { result[at] == judge(versions[at], old @count) }
 
   // The count goes on exactly when every version leaves the same, so it favors none of them.
+  claim @count == left_by(result)
   claim if @count is some(count) {
     every verdict in result { verdict.work()?.leaves == count }
   }
@@ -61,7 +68,7 @@ spec fn creates(shape: Shape, repeats: Int) -> Int {
   shape.once.creates + if shape.starred is some(turn) { repeats * turn.creates } else { 0 }
 }
 
-fn judge(version: Reading, available: Size?) -> Verdict {
+pub fn judge(version: Reading, available: Size?) -> Verdict {
   // A row passes only if it uses exactly the stitches that are there, and it leaves what it
   // creates.
   claim if result is :adds_up(work) {

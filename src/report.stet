@@ -3,18 +3,37 @@
 import io
 import printf
 import ./errata { Correction, Published, Ruling }
-import ./needles { Needles, Reading, Verdict }
+import ./needles { Needles, Reading, Verdict, judge, left_by }
 import ./notation { Tokens }
-import ./shawl { Section, Shawl }
+import ./shawl { Section, Shawl, Start }
 import ./stitches { Symbols }
 
 // Whether the repeats inside a row are shown with their counts, or written out.
 pub type Style = compact | expanded
 
+spec fn left_by_last_row(else_count: Size?) -> Size? {
+  if last write_row(_, verdicts, _, _) returned _ { left_by(verdicts) } else { else_count }
+}
+
+spec fn first_count(start: Start, carried: Size?) -> Size? {
+  match start {
+    :cast_on(count) | :pick_up(count) => count
+    :carry_on => carried
+  }
+}
+
 spec fn flagged_rows() -> Int { write_row.calls.count(call => call.result == true) }
 
 // Returns the number of rows that were flagged.
 pub fn write(shawl: Shawl, style: Style, add: fn([u8]) fails io.Error) -> Int {
+  // Each section is written in turn, and is handed the stitches that the last row left.
+  claim if succeeds { write_section.calls.size == shawl.sections.size }
+  claim before write_section(section, whole, _, handed, _) {
+    identical(whole, shawl)
+      and shawl.sections.get(write_section.calls.size) == section
+      and handed.count == left_by_last_row(else_count: none)
+  }
+
   // Every flagged row is counted, so the last line can't call a shawl sound if it has a flag.
   claim if succeeds {
     result == flagged_rows() and (result > 0) == (write_flag called)
@@ -51,6 +70,36 @@ fn write_section(
   edit needles: Needles,
   add: fn([u8]) fails io.Error,
 ) -> Int {
+  // Every pass has all of the motif's rows, in order and with their corrections.
+  claim if succeeds {
+    write_row.calls.size == section.plan.passes * section.motif.rows.size
+  }
+
+  claim before write_row(row, _, _, _) {
+    last read_rows(
+      section.motif.rows, shawl.edition, section.corrections, shawl.symbols,
+    ) returned rows and row == rows[write_row.calls.size % rows.size]
+  }
+
+  // Each row is judged by what the row before it left, in this pass or the last.
+  spec first = first_count(section.plan.start, old needles.count)
+  claim before write_row(row, verdicts, _, _) {
+    available = left_by_last_row(else_count: first)
+    every at, version in row.versions { verdicts.get(at) == judge(version.reading, available) }
+  }
+
+  claim if succeeds {
+    write_row called and needles.count == left_by_last_row(else_count: none)
+  }
+
+  // The knitter never runs out of stitches, or has some left over, in a row that has no flag.
+  claim before write_row(_, verdicts, _, _) {
+    if verdicts is [:adds_up(work)] {
+      left_by_last_row(else_count: first) == work.tally.uses
+        and left_by(verdicts) == work.tally.creates
+    }
+  }
+
   claim if succeeds {
     result == flagged_rows() and (result > 0) == (write_flag called)
   }
@@ -59,17 +108,7 @@ fn write_section(
   write_line("", add)
   write_line("{section.part.title}: {motif.name}, designed by {motif.designer}", add)
 
-  var rows = List<Row>()
-  for index, text in motif.rows {
-    published = Published {
-      edition: shawl.edition,
-      number: index + 1,
-      tokens: notation.split(text),
-    }
-
-    rows.push(Row(published, section.corrections, shawl.symbols))
-  }
-
+  rows = read_rows(motif.rows, shawl.edition, section.corrections, shawl.symbols)
   for correction in section.corrections {
     if correction.is_approved_for(shawl.edition) { write_line(fate_of(correction, rows), add) }
   }
@@ -89,14 +128,42 @@ fn write_section(
   passes = section.plan.passes
   var flagged = 0
   for pass in 1..=passes {
+    invariant needles.count == left_by_last_row(else_count: first)
+
     if passes > 1 { write_line("Pass {pass} of {passes}", add) }
     for row in rows {
+      invariant needles.count == left_by_last_row(else_count: first)
+
       verdicts = needles.work_row(row.versions.map(version => version.reading))
       if write_row(row, verdicts, style, add) { flagged += 1 }
     }
   }
 
   flagged
+}
+
+fn read_rows(
+  texts: [Text],
+  edition: Text,
+  corrections: [Correction],
+  symbols: Symbols,
+) -> List<Row> {
+  claim result.size == texts.size
+  claim every index, row in result {
+    row == Row(
+      Published { edition, number: index + 1, tokens: notation.split(texts[index]) },
+      corrections,
+      symbols,
+    )
+  }
+
+  var rows = List<Row>()
+  for index, text in texts {
+    published = Published { edition, number: index + 1, tokens: notation.split(text) }
+    rows.push(Row(published, corrections, symbols))
+  }
+
+  rows
 }
 
 // A motif's row, corrected and read once for all of its passes. In a conflict it has a version for
