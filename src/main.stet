@@ -10,7 +10,7 @@ import system
 import tasks
 import web
 import ./errata_server { ErrataServer }
-import ./pattern_server { PatternServer }
+import ./pattern_server { Pattern, PatternServer }
 import ./report
 import ./shawl { Name, Part, Section, Shawl }
 
@@ -27,6 +27,11 @@ Options is cli.Cli { pattern as "PATTERN", edition as "EDITION", size as "SIZE" 
 
 // Each way that a run can fail holds the message for the user.
 type Failure = bad_request(Text) | server_failed(Text) | output_lost(Text)
+
+// Nothing is printed until the whole shawl has arrived, and what's printed is that shawl.
+claim never uses Stdout except [io.with_stdout, cli.read, cli.report]
+claim before io.with_stdout(_) { assemble returned _ }
+claim before report.write(shawl, _, _) { last assemble returned whole and identical(whole, shawl) }
 
 // Every call only reads, so one that fails can simply be made again.
 fn client_for(url: Url?, setting: Str) -> web.Client {
@@ -53,7 +58,34 @@ fn fetch<T>(what: Str, call: fn() -> T fails error.Error) -> T {
   }
 }
 
+// Whether this is the pattern's section for that part, with all that was sent for its motif.
+spec fn was_sent(section: Section, part: Part, pattern: Pattern, options: Options) -> Bool {
+  name = pattern.motifs.of(part)
+  section.part == part
+    and pattern.sizes.get(options.size)?.of(part) == section.plan
+    and PatternServer.motif(_, name, options.edition) returned section.motif
+    and ErrataServer.corrections(_, name) returned section.corrections
+}
+
 fn assemble(options: Options, patterns: PatternServer, errata: ErrataServer) -> Shawl {
+  // The shawl is the one that was asked for, just as the servers sent it, and lacks no part.
+  claim if succeeds {
+    result.edition == options.edition
+      and result.size == options.size
+      and any PatternServer.symbols(_) returned symbols { identical(symbols, result.symbols) }
+  }
+
+  claim if succeeds {
+    any PatternServer.pattern(_, name, edition) returned some(pattern) {
+      name == options.pattern
+        and edition == options.edition
+        and result.title == pattern.title
+        and result.designer == pattern.designer
+        and result.sections.size == 3
+        and every at, part in Part.all { was_sent(result.sections[at], part, pattern, options) }
+    }
+  }
+
   edition = options.edition
   symbols = fetch("the symbol table", () => patterns.symbols())
   pattern = fetch("the pattern", () => patterns.pattern(options.pattern, edition))
