@@ -22,10 +22,16 @@ spec fn first_count(start: Start, carried: Size?) -> Size? {
   }
 }
 
+spec fn is_credited(designer: Str) -> Bool {
+  any write_line(line, _) returned _ { line.ends_with(" by {designer}") }
+}
+
 spec fn flagged_rows() -> Int { write_row.calls.count(call => call.result == true) }
 
 // Returns the number of rows that were flagged.
 pub fn write(shawl: Shawl, style: Style, add: fn([u8]) fails io.Error) -> Int {
+  claim if succeeds { is_credited(shawl.designer) }
+
   // Each section is written in turn, and is handed the stitches that the last row left.
   claim if succeeds { write_section.calls.size == shawl.sections.size }
   claim before write_section(section, whole, _, handed, _) {
@@ -70,6 +76,8 @@ fn write_section(
   edit needles: Needles,
   add: fn([u8]) fails io.Error,
 ) -> Int {
+  claim if succeeds { is_credited(section.motif.designer) }
+
   // Every pass has all of the motif's rows, in order and with their corrections.
   claim if succeeds {
     write_row.calls.size == section.plan.passes * section.motif.rows.size
