@@ -10,12 +10,17 @@ with scenarios
 
 // ## The fake servers
 
-// Each file is named by its server and its path.
-shared type Servers { files: Map<Text, Text> }
+// Each file is named by its server and its path. Calls for the border's errata get the `mishaps`
+// first, one each.
+shared type Servers { files: Map<Text, Text>, mishaps: List<FakeResponse> = [] }
 
 Servers is Peers {
   fn respond(edit self, request: PeerRequest) -> FakeResponse {
     expect request.route[0] == "GET"
+    if request.route == ["GET", "corrections", "ridge.json"] and @mishaps.pop() is some(mishap) {
+      return mishap
+    }
+
     body = @files.get("{request.peer}/{request.route[1..].join("/")}")
       else return FakeResponse { status: 404 }
     FakeResponse { body }
@@ -25,6 +30,8 @@ Servers is Peers {
 fn Servers.put(edit self, name: Str, body: Str) { @files[name] = body }
 
 fn Servers.remove(edit self, name: Str) { _ = @files.swap_remove(name) }
+
+fn Servers.add_mishap(edit self, take mishap: FakeResponse) { @mishaps.push(mishap) }
 
 const symbols = `
   {"k": {"uses": 1, "creates": 1}, "p": {"uses": 1, "creates": 1},
@@ -344,6 +351,20 @@ test "a member's text can't forge a row or steer the terminal" {
   })
 }
 
+test "no text from either server can steer the terminal" {
+  with_servers(() => {
+    set_border(["k6", "oops"])
+    set_border_errata([fix("E1", "k6", "*p*"), fix("E2", "k6", "p6"), fix("E3", "absent", "p")])
+    arguments = each("", "--expand ") + "pääsuke 1998 small"
+    plain = run_command(arguments).stdout
+
+    word = each("Swallow", "Aino", "Ridge", "Salme", "k2tog", "oops", "absent", "E1", "Mari")
+    for name, body in copy Peers.files { Peers.put(name, body.replace(word, word + `\u001b`)) }
+    expect plain.contains(word)
+    expect run_command(arguments).stdout == plain.replace(word, "{word}\u{fffd}")
+  })
+}
+
 // ## Against the model
 
 // Most rows are a starred repeat and little else, so that long runs of them add up.
@@ -504,6 +525,31 @@ test "no pattern is printed if just one motif's errata are missing or aren't a w
     }
 
     expect_refusal("pääsuke 1998 small", 3, "can't get the corrections to \"{file}\"")
+  })
+}
+
+test "a call is tried three times, for 10 seconds each" {
+  with_servers(() => {
+    // Were one of these taken for an answer, the correction would be lost.
+    mishap =
+      each(FakeResponse { status: 503, body: "[]" }, FakeResponse { delay_ms: 10_500, body: "[]" })
+    set_border_errata([fix("E1", "k6", "p6")])
+    for _ in 0..2 { Peers.add_mishap(mishap) }
+    expect run_command("pääsuke 1998 small").stdout.contains("Row 1, corrected: p6")
+
+    for _ in 0..3 { Peers.add_mishap(mishap) }
+    expect_refusal("pääsuke 1998 small", 3, `can't get the corrections to "ridge"`)
+
+    Peers.add_mishap(FakeResponse { delay_ms: 9500, body: "[]" })
+    expect run_command("pääsuke 1998 small") == CommandResult { stdout: small_shawl }
+  })
+}
+
+test "a redirect to another motif's errata isn't followed" {
+  with_servers(() => {
+    headers: List<(Text, Text)> = [("location", "/corrections/leaf.json")]
+    Peers.add_mishap(FakeResponse { status: each(301, 302, 307), headers, body: "[]" })
+    expect_refusal("pääsuke 1998 small", 3, `can't get the corrections to "ridge"`)
   })
 }
 
