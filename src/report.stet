@@ -26,7 +26,10 @@ spec fn is_credited(designer: Str) -> Bool {
   any write_line(line, _) returned _ { line.ends_with(" by {designer}") }
 }
 
-spec fn flagged_rows() -> Int { write_row.calls.count(call => call.result == true) }
+// Whether this is the number of flagged rows so far, and so is 0 only if no flag has been written.
+spec fn is_flag_count(count: Int) -> Bool {
+  count == write_row.calls.count(call => call.result == true) and (count > 0) == (write_flag called)
+}
 
 // Returns the number of rows that were flagged.
 pub fn write(shawl: Shawl, style: Style, add: fn([u8]) fails io.Error) -> Int {
@@ -41,9 +44,7 @@ pub fn write(shawl: Shawl, style: Style, add: fn([u8]) fails io.Error) -> Int {
   }
 
   // Every flagged row is counted, so the last line can't call a shawl sound if it has a flag.
-  claim if succeeds {
-    result == flagged_rows() and (result > 0) == (write_flag called)
-  }
+  claim if succeeds { is_flag_count(result) }
 
   claim if succeeds {
     last write_line(line, _) returned _ and (line == "Every row adds up.") == (result == 0)
@@ -56,6 +57,9 @@ pub fn write(shawl: Shawl, style: Style, add: fn([u8]) fails io.Error) -> Int {
 
   var needles = Needles(none), flagged = 0
   for section in shawl.sections {
+    // Without this the proof depends on a lucky search.
+    invariant is_flag_count(flagged)
+
     flagged += write_section(section, shawl, style, edit needles, add)
   }
 
@@ -108,9 +112,7 @@ fn write_section(
     }
   }
 
-  claim if succeeds {
-    result == flagged_rows() and (result > 0) == (write_flag called)
-  }
+  claim if succeeds { is_flag_count(result) }
 
   motif = section.motif
   write_line("", add)
@@ -136,11 +138,17 @@ fn write_section(
   passes = section.plan.passes
   var flagged = 0
   for pass in 1..=passes {
+    // The passes so far were whole, and their stitches and flags are carried on.
+    invariant write_row.calls.size == (pass - 1) * rows.size
     invariant needles.count == left_by_last_row(else_count: first)
+    invariant is_flag_count(flagged)
 
     if passes > 1 { write_line("Pass {pass} of {passes}", add) }
-    for row in rows {
+    for at, row in rows {
+      // So are those of this pass's rows so far.
+      invariant write_row.calls.size == (pass - 1) * rows.size + at
       invariant needles.count == left_by_last_row(else_count: first)
+      invariant is_flag_count(flagged)
 
       verdicts = needles.work_row(row.versions.map(version => version.reading))
       if write_row(row, verdicts, style, add) { flagged += 1 }
