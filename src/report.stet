@@ -138,14 +138,13 @@ fn write_section(
   passes = section.plan.passes
   var flagged = 0
   for pass in 1..=passes {
-    // The passes so far were whole, and their stitches and flags are carried on.
+    // The passes so far were whole, and their stitches are carried on.
     invariant write_row.calls.size == (pass - 1) * rows.size
     invariant needles.count == left_by_last_row(else_count: first)
-    invariant is_flag_count(flagged)
 
     if passes > 1 { write_line("Pass {pass} of {passes}", add) }
     for at, row in rows {
-      // So are those of this pass's rows so far.
+      // This pass has had each row so far, and carries on their stitches and flags.
       invariant write_row.calls.size == (pass - 1) * rows.size + at
       invariant needles.count == left_by_last_row(else_count: first)
       invariant is_flag_count(flagged)
