@@ -265,6 +265,26 @@ test "corrections for another edition, or without approval, leave no trace" {
   })
 }
 
+test "another edition gets its own rows and its own corrections" {
+  with_servers(() => {
+    for name, body in guild_files() { Peers.put(name.replace("1998", "2011"), body) }
+    Peers.put("patterns/motifs/ridge/2011.json", motif("Ridge", "Salme", ["k6, yo"]))
+    set_border_errata([fix("E1", "k6", "p6"), fix("E2", "k6", "k3, p3").replace("1998", "2011")])
+    expect run_command("pääsuke 1998 small").stdout.contains("Row 1, corrected: p6  [")
+    expect run_command("pääsuke 2011 small").stdout.contains("Row 1, corrected: k3, p3, yo  [")
+  })
+}
+
+test "a correction isn't called applied because another with its id was" {
+  with_servers(() => {
+    set_border_errata([fix("E1", "k6", "p6"), fix("E1", "k5", "p5")])
+    expect run_command("pääsuke 1998 small").stdout.contains("""
+      Correction E1 by Mari is applied to row 1: "k6" becomes "p6".
+      Correction E1 by Mari isn't applied: row 1 doesn't have "k5".
+      """)
+  })
+}
+
 test "an approved correction that doesn't fit is mentioned, and changes nothing" {
   with_servers(() => {
     row = each(0, 2, Int.min_value())
