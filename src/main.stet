@@ -114,6 +114,7 @@ fn assemble(options: Options, patterns: PatternServer, errata: ErrataServer) -> 
 
 // Returns the number of rows that were flagged.
 fn run(options: Options) -> Int {
+  claim if succeeds { report.write returned result }
   claim if succeeds { result >= 0 and (result > 0) == (report.write_flag called) }
 
   (patterns, errata) = connect()
@@ -140,6 +141,10 @@ fn main() -> u8 {
   claim if run returned _ {
     result == if report.write_flag called { 1 } else { 0 }
   }
+
+  // Only a wrong command line, or --help, ends it without a run.
+  claim cli.read<Options> failed _ or run called
+  claim if run failed _ { result > 1 }
 
   options = cli.read<Options>("lace") catch e { return cli.report(e) }
   flagged = run(options) catch failure {

@@ -22,6 +22,11 @@ pub type Plans = ByPart<Plan> where it.center.start is not :carry_on, "the cente
 pub data ByPart<T> { center: T, border: T, edging: T }
 
 pub fn ByPart.of(self, part: Part) -> read T {
+  // The claims of `assemble` find each part's motif and plan through this function.
+  claim if part is :center { identical(result, @center) }
+  claim if part is :border { identical(result, @border) }
+  claim if part is :edging { identical(result, @edging) }
+
   match part {
     :center => @center
     :border => @border

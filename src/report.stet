@@ -314,6 +314,10 @@ fn write_version(
 
 // Every flag is written here, so that claims can tell whether there was one.
 fn write_flag(indent: Str, flag: Str, add: fn([u8]) fails io.Error) {
+  claim if succeeds {
+    any write_line(line, _) returned _ { line.ends_with("!! {flag}") }
+  }
+
   write_line("{indent}  !! {flag}", add)
 }
 
