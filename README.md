@@ -90,17 +90,46 @@ For each section, a size gives the number of `passes` through the motif's rows, 
 since a 404 counts as a failure.
 
 ## What's proved and what's tested
-Proved, for rows that have been split into instructions and read:
-- A row is changed only by an approved correction for that edition and row whose quote is in it,
-  and only the quoted stitches change. Every correction that fits is applied or is in a conflict.
-  When they make different rows, the published row is kept. (src/errata.stet)
-- The stitches that a row uses and creates are the sum over its instructions, with every repeat
-  written out. (src/stitches.stet, src/needles.stet)
-- A row passes only if it uses exactly the stitches on the needles, and one that can do so passes,
-  up to 2^56 stitches. After a conflict, the count goes on only if every version leaves the same
-  number. (src/needles.stet)
+The proofs cover every input, for runs that don't panic or run out of memory.
 
-Only tested: splitting and reading rows, looking up their symbols, what a miscounted row leaves,
-passing the rows to those checks in order, and all of the printing, including flags, credits and
-`--expand`. So are the calls to the servers, with simulated failures, and that a failed call prints
-no pattern. test/run.py runs the built program on the sample and on a shawl of 100,000 rows.
+Proved of one row, once it has been split into instructions and repeats:
+- It's changed only by an approved correction for that edition and row whose quote is in it, and
+  only the quoted stitches change. Every correction that fits is applied or is in a conflict. When
+  they make different rows, the published row is kept. (src/errata.stet)
+- A word that's accepted has the table's counts for it, or those of a symbol times the number after
+  it. The row's counts are the sum over its instructions, with every repeat written out. Adding
+  them up fails only beyond 2^56 stitches, or if the starred repeat uses none. (src/stitches.stet)
+- It passes only if it uses exactly the stitches on the needles, and one that can do so passes, up
+  to 2^56 stitches. It leaves what it creates, and any that its starred repeat had left over. After
+  a conflict, the count goes on only if every version leaves the same number. (src/needles.stet)
+
+Proved of the whole shawl, as far as the calls that write its lines (src/report.stet):
+- Every row of every pass and section is written, in order, with its own motif's corrections.
+- A row with no flag uses exactly the stitches that the row before it left, even in another pass or
+  section, or those that its section casts on or picks up. A row that does so, and has no
+  conflict, isn't flagged, up to the same 2^56 stitches.
+- A conflict is always flagged. Each of its versions is handed to the printing code with its own
+  correction, stitches and verdict.
+- Every flagged row is counted. The last line is "Every row adds up." exactly when none is flagged.
+- The designers of the pattern and of each motif are credited.
+
+Proved of the command (src/main.stet):
+- No pattern is printed until all of it has arrived. It's then made from the symbols, pattern,
+  motifs and corrections that were fetched for that name, edition and size, with none dropped.
+- The exit code is never 0 if a row is flagged. A run that prints the whole pattern exits with 1 if
+  any is, and with 0 if none is. A run that fails exits with neither.
+
+Only tested:
+- Splitting a row, reading its brackets and stars, and that a word such as `k3` is accepted.
+- The text of each line: a row's stitches and counts, with or without `--expand`, the names in a
+  conflict, the wording of flags, the number in the last line, and the notes on what became of each
+  correction. So is replacing control characters, and passing the lines on to standard output.
+- The calls themselves: their addresses, reading their JSON, retries, time limits, and which
+  failure gets which exit code. These are tried against fake servers, with simulated faults.
+
+src/model.tests is a plain model of the command that shares no code with it. On random shawls and
+errata, the two have to agree on every line and on the exit code. test/run.py runs the built
+program on the sample and on a shawl of 100,000 rows.
+
+Checked as it runs: each server's JSON has to fit its type, so a blank designer, a motif with no
+rows, a negative count or a center that carries on fails the run.
