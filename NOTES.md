@@ -24,6 +24,7 @@
 
 ## Other rules
 - Symbols, editions, sizes and quotes are compared exactly: `K3` isn't `k3`, nor is `k, k, k`.
+- Only ASCII spacing is ignored in a row or a quote. A no-break space is part of its word.
 - A correction is compared with the published row, never with what another correction made of it.
 - An empty quote fits nothing. An empty replacement deletes the quoted stitches.
 - A correction that doesn't fit is mentioned, but doesn't flag its row or change the exit code.

@@ -1,6 +1,7 @@
 test "a row is split into words, brackets and stars" {
   expect split("k3, *yo, (k1 tbl) x2*") == ["k3", "*", "yo", "(", "k1 tbl", ")", "x2", "*"]
   expect split("õs, 2 kokku") == ["õs", "2 kokku"]
+  expect split("k2\u{a0}, yo") == ["k2\u{a0}", "yo"]
   expect split(" , ").is_empty()
 }
 
