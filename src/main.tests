@@ -301,6 +301,37 @@ test "an approved correction that doesn't fit is mentioned, and changes nothing"
   })
 }
 
+test "a quote of the end of a repeat isn't applied to the stitches before its start" {
+  with_servers(() => {
+    set_border(["k2, *yo, k2tog*"])
+    set_border_errata([fix("E1", "k2*", "p2*")])
+    expect run_command("pääsuke 1998 small").stdout.contains("""
+      Correction E1 by Mari isn't applied: row 1 doesn't have "k2*".
+      Carry on with the stitches on the needles.
+        Row 1: k2, *yo, k2tog* x2  [6 → 6]
+      """)
+  })
+}
+
+test "a quote of the end of a repeat is applied there, and is printed as it was written" {
+  with_servers(() => {
+    set_border(["k, *yo, k*, k"])
+    set_border_errata([fix("E1", "k*", "k2tog*")])
+    expect run_command("pääsuke 1998 small").stdout.contains("""
+      Correction E1 by Mari is applied to row 1: "k*" becomes "k2tog*".
+      Carry on with the stitches on the needles.
+        Row 1, corrected: k, *yo, k2tog* x2, k  [6 → 6]
+      """)
+  })
+}
+
+test "a row that has lost its first star is printed with the other where it was" {
+  with_servers(() => {
+    set_border(["k, yo, k2tog*, k"])
+    expect run_command("pääsuke 1998 small").stdout.contains("Row 1: k, yo, k2tog*, k  [?]")
+  })
+}
+
 test "conflicting corrections are shown together, even if only one of them adds up" {
   with_servers(() => {
     set_border(["k5", "*p*"])
