@@ -67,3 +67,38 @@ test "a quote that's in the row twice is a conflict, unless the place makes no d
 test "a correction is compared with the published row, and not with another's result" {
   expect ruled("k, yo", [fix("yo", "m1"), fix("m1", "p")]) == "corrected: k, m1"
 }
+
+// Every run of this many one-letter stitches, each with or without a star at either end.
+fn starred_runs(size: Int) -> List<Text> {
+  items: List<Text> = ["k", "*k", "k*", "*k*", "p", "*p", "p*", "*p*"]
+  if size == 1 { return items }
+  starred_runs(size - 1).flat_map(run => items.map(item => "{run}, {item}"))
+}
+
+// The expected answer comes from the text alone, so it can't share a mistake with the tokens.
+test "a quote fits just where a reader finds it in the row, and both are printed as written" {
+  // A row has a whole repeat or none, or has lost one of its stars.
+  rows = starred_runs(3).filter(row => {
+    marked = row.replace("*k", "<").replace("*p", "<").replace("*", ">")
+    stars = marked.bytes.filter(byte => byte is '<' | '>').utf8_lossy()
+    ["", "<>", "<", ">"].any(allowed => stars == allowed)
+  })
+
+  for quote in starred_runs(1) + starred_runs(2) {
+    replacement = quote.replace("k", "m").replace("p", "m")
+    correction = fix(quote, replacement)
+    expect "{correction.original}" == quote
+
+    for row in rows {
+      var expected = List<Text>()
+      for at in 0..row.size {
+        if row[at..].strip_prefix(quote) is some(rest) {
+          expected.push("{row[..at]}{replacement}{rest}")
+        }
+      }
+
+      proposals = ruling_on(row, [correction]).proposals
+      expect proposals.map(proposal => notation.join(proposal.tokens)) == expected
+    }
+  }
+}
