@@ -70,9 +70,12 @@ Rows are then flagged as not checked, until a row with no starred repeat, or a n
 
 ## How corrections are chosen
 A correction fits if it's approved, names your edition and the row, and quotes whole instructions
-that are in the published row. Spacing doesn't matter. It's applied if all the corrections that fit
-make the same row. Otherwise they conflict, and so does one whose quote could mean either of two
-places. An approved correction for your edition that doesn't fit is mentioned above its section.
+that are in the published row. It's applied if all the corrections that fit make the same row.
+Otherwise they conflict, and so does one whose quote could mean either of two places. An approved
+correction for your edition that doesn't fit is mentioned above its section.
+
+The spacing between instructions doesn't matter, except that a star belongs to the stitch that it
+touches. So `*k` quotes the start of a repeat and `k*` its end, while `k * p` could be either.
 
 ## What the servers send
 Each answers GET with JSON. sample/ has an example of every file.

@@ -19,7 +19,7 @@ pub data Correction is Json {
 pub data Phrase { tokens: Tokens }
 
 pub Phrase is Shown {
-  fn text(self) -> Text { notation.join(@tokens) }
+  fn text(self) -> Text { notation.join_part(@tokens) }
 }
 
 pub Phrase is FromText {
@@ -50,16 +50,17 @@ spec fn fits(correction: Correction, row: Published, at: Int) -> Bool {
     and correction.row == row.number
     and quote.size > 0
     and 0 <= at <= row.tokens.size - quote.size
-    and row.tokens[at..at + quote.size] == quote
+    and notation.matches(row.tokens[at..at + quote.size], quote)
 }
 
 spec fn is_sound(proposal: Proposal, row: Published) -> Bool {
   correction = proposal.correction
   fits(correction, row, proposal.at)
-    and proposal.tokens
-      == row.tokens[..proposal.at]
+    and proposal.tokens == notation.pair_stars(
+      row.tokens[..proposal.at]
         + correction.replacement.tokens
         + row.tokens[proposal.at + correction.original.tokens.size..]
+    )
 }
 
 pub fn rule_on(row: Published, corrections: [Correction]) -> Ruling {
@@ -113,12 +114,14 @@ fn propose(row: Published, correction: Correction) -> List<Proposal> {
 
   for at in 0..row.tokens.size {
     end = at + quote.size
-    if end > row.tokens.size or row.tokens[at..end] != quote { continue }
+    if end > row.tokens.size or not notation.matches(row.tokens[at..end], quote) { continue }
 
     var tokens = copy row.tokens[..at]
     tokens.extend(correction.replacement.tokens)
     tokens.extend(row.tokens[end..])
-    proposals.push(Proposal { correction, at, tokens })
+
+    // The stars are paired so that corrections can't conflict over the spaces around one.
+    proposals.push(Proposal { correction, at, tokens: notation.pair_stars(tokens) })
   }
 
   proposals

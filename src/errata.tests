@@ -25,6 +25,18 @@ test "a correction replaces the stitches that it quotes, however they're spaced"
   expect ruled("k2, yo, k", [fix("yo", "")]) == "corrected: k2, k"
 }
 
+test "a row can be quoted in its own words, however its stars are spaced" {
+  open = each(", *", " * ", "*", "*, ", ",*")
+  close = each("*, ", " * ", "*", ",* ", ", *")
+  row = "k3{open}yo, k2tog{close}p3"
+  expect ruled(row, [fix("k3{open}yo", "k2{open}yo")]) == "corrected: k2, *yo, k2tog*, p3"
+  expect ruled(row, [fix("k3{open}", "k2{open}")]) == "corrected: k2, *yo, k2tog*, p3"
+
+  // Corrections that differ only in the spacing of a star agree.
+  corrections: List<Correction> = [fix("{close}p3", " * p2"), fix("p3", "p2")]
+  expect ruled(row, corrections) == "corrected: k3, *yo, k2tog*, p2"
+}
+
 test "a row that can't be read can be corrected" {
   expect ruled("(k, yo x2", [fix("yo x2", "yo) x2")]) == "corrected: (k, yo) x2"
 }

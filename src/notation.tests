@@ -1,8 +1,16 @@
+fn texts(text: Str) -> List<Text> { split(text).map(token => "{token}") }
+
 test "a row is split into words, brackets and stars" {
-  expect split("k3, *yo, (k1 tbl) x2*") == ["k3", "*", "yo", "(", "k1 tbl", ")", "x2", "*"]
-  expect split("õs, 2 kokku") == ["õs", "2 kokku"]
-  expect split("k2\u{a0}, yo") == ["k2\u{a0}", "yo"]
+  expect texts("k3, *yo, (k1 tbl) x2*") == ["k3", "*", "yo", "(", "k1 tbl", ")", "x2", "*"]
+  expect texts("õs, 2 kokku") == ["õs", "2 kokku"]
+  expect texts("k2\u{a0}, yo") == ["k2\u{a0}", "yo"]
   expect split(" , ").is_empty()
+}
+
+test "a star's side is told by what it touches" {
+  expect split(each("*k", "p, *k", "p *(k", "p,*k")).has(:star(:opens))
+  expect split(each("k*", "k*, p", "k)* p", "k*)")).has(:star(:closes))
+  expect split(each("*", "k * p", "k*p", "k,* p", "k, *")).has(:star(:either))
 }
 
 test "commas and spacing are made standard" {
@@ -26,5 +34,7 @@ table Piece | text: Str {
 
 test "a printed row can be quoted, however it was misprinted" (pieces: List<Piece>, noise: Text) {
   tokens = split(pieces.map(piece => piece.text).join("") + noise)
-  expect split(join(tokens)) == tokens
+  expect texts(join(tokens)) == tokens.map(token => "{token}")
+  expect matches(pair_stars(tokens), split(join(tokens)))
+  expect matches(tokens, split(join_part(tokens)))
 }

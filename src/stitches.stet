@@ -1,5 +1,6 @@
 // Reads a row's tokens as instructions and repeats, and counts them by the guild's symbol table.
 import json { Json }
+import ./notation { Token }
 
 // How many stitches something takes off the left needle, and how many it puts on the right one.
 pub data Tally is Json { uses: Size, creates: Size }
@@ -44,35 +45,30 @@ pub fn Unreadable.reason(self) -> Text {
 
 // ## Reading
 
-pub fn read(tokens: [Text], symbols: Symbols) -> Row {
+pub fn read(tokens: [Token], symbols: Symbols) -> Row {
   var reader = Reader { tokens, symbols, at: 0 }
   row = reader.row() catch TooDeep(_) { fail Unreadable.too_deep }
-  if tokens.get(reader.at) is some(extra) { fail Unreadable.unexpected(extra) }
+  if tokens.get(reader.at) is some(extra) { fail Unreadable.unexpected("{extra}") }
   row
 }
 
-type Reader { tokens: [Text], symbols: read Symbols, at: Size }
+type Reader { tokens: [Token], symbols: read Symbols, at: Size }
 
-fn Reader.next(edit self) -> Text? {
+fn Reader.next(edit self) -> Token? {
   token = try @tokens.get(@at)
   @at += 1
   token
-}
-
-fn Reader.eat(edit self, token: Str) -> Bool {
-  if @tokens.get(@at) != token { return false }
-  @at += 1
-  true
 }
 
 fn Reader.row(edit self) -> Row {
   if @tokens.is_empty() { fail Unreadable.no_stitches }
 
   before = @steps()
-  if not @eat("*") { return Row { before, starred: [], after: [] } }
+  if @tokens.get(@at) is not some(:star(_)) { return Row { before, starred: [], after: [] } }
 
+  @at += 1
   starred = @steps()
-  @close("*", with_token: "*")
+  @close("*", token => token is :star(_))
   if starred.is_empty() { fail Unreadable.no_stitches }
   Row { before, starred, after: @steps() }
 }
@@ -82,26 +78,27 @@ fn Reader.steps(edit self) -> List<Step> {
   max_depth 100  // This only protects the stack. Real rows nest two or three deep.
 
   var steps = List<Step>()
-  while @tokens.get(@at) is some(token) and token != "*" and token != ")" {
+  while @tokens.get(@at) is some(token) and token is :word(_) | :open_bracket {
     @at += 1
-    if token != "(" {
-      steps.push(instruction(token, @symbols))
+    if token is :word(word) {
+      steps.push(instruction(word, @symbols))
       continue
     }
 
     inner = @steps()
-    @close("(", with_token: ")")
+    @close("(", closer => closer is :close_bracket)
     if inner.is_empty() { fail Unreadable.no_stitches }
-    digits = @next()?.strip_prefix("x") else fail Unreadable.no_times
+    some(:word(count_word)) = @next() else fail Unreadable.no_times
+    digits = count_word.strip_prefix("x") else fail Unreadable.no_times
     steps.push(:group(inner, parse_times(digits) else fail Unreadable.no_times))
   }
 
   steps
 }
 
-fn Reader.close(edit self, opener: Str, with_token: Str) {
+fn Reader.close(edit self, opener: Str, is_closer: fn(Token) -> Bool) {
   token = @next() else fail Unreadable.unclosed(opener)
-  if token != with_token { fail Unreadable.unexpected(token) }
+  if not is_closer(token) { fail Unreadable.unexpected("{token}") }
 }
 
 fn parse_times(digits: Str) -> Times? { Times.of(try digits.parse_digits(10)) }

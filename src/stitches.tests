@@ -1,5 +1,4 @@
 import ./helpers
-import ./notation
 
 fn shape_of(text: Str) -> Shape { read(notation.split(text), helpers.symbols()).shape() }
 
