@@ -332,6 +332,23 @@ test "a row that has lost its first star is printed with the other where it was"
   })
 }
 
+test "a correction that was pasted with a no-break space is applied" {
+  with_servers(() => {
+    set_border(["k3, p3"])
+    set_border_errata([fix("E1", "k3,\u{a0}p3", "p3,\u{a0}k3")])
+    run = run_command("pääsuke 1998 small")
+    expect run.exit_code == 0 and run.stdout.contains("Row 1, corrected: p3, k3  [6 → 6]")
+  })
+}
+
+test "a correction isn't lost because its edition's ä was typed as two characters" {
+  with_servers(() => {
+    for name, body in guild_files() { Peers.put(name.replace("1998", "Pärnu"), body) }
+    set_border_errata([fix("E1", "k6", "p6").replace("1998", "Pa\u{308}rnu")])
+    expect run_command("pääsuke Pärnu small").stdout.contains("Row 1, corrected: p6  [")
+  })
+}
+
 test "conflicting corrections are shown together, even if only one of them adds up" {
   with_servers(() => {
     set_border(["k5", "*p*"])
