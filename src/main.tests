@@ -77,6 +77,12 @@ fn with_servers(scene: fn()) {
   scenarios.run(main, autostart: false, settings: variables, scene)
 }
 
+// The symbol uses one stitch and creates one.
+fn add_symbol(symbol: Str) {
+  entry = json.quote(symbol) + `: {"uses": 1, "creates": 1}, `
+  Peers.put("patterns/symbols.json", symbols.replace(`"k":`, entry + `"k":`))
+}
+
 fn set_border(rows: List<Text>) {
   Peers.put("patterns/motifs/ridge/1998.json", motif("Ridge", "Salme", rows))
 }
@@ -346,6 +352,40 @@ test "a correction isn't lost because its edition's ä was typed as two characte
     for name, body in guild_files() { Peers.put(name.replace("1998", "Pärnu"), body) }
     set_border_errata([fix("E1", "k6", "p6").replace("1998", "Pa\u{308}rnu")])
     expect run_command("pääsuke Pärnu small").stdout.contains("Row 1, corrected: p6  [")
+  })
+}
+
+// Other ways to type a text, which a reader can't tell from the usual one.
+fn lookalikes(text: Str) -> List<Text> {
+  var found: List<Text> = [text.replace("õ", "o\u{303}"), "{text} "]
+  for space in ["  ", "\u{a0}", "\u{2009}", "\u{202f}"] { found.push(text.replace(" ", space)) }
+  for hidden in ["\u{ad}", "\u{200b}", "\u{feff}"] {
+    found.push(text.replace("õ", "õ{hidden}").replace("*", "{hidden}*{hidden}"))
+  }
+
+  found
+}
+
+test "texts that look the same give the same pattern, whichever of them is retyped" {
+  with_servers(() => {
+    usual: List<Text> = ["õs 2", "k, *õs 2, k*, k", "k, *õs 2", "p, *õs 2", "Võru 1998"]
+    retyped = each(0..usual.size)
+    for lookalike in lookalikes(usual[retyped]) {
+      var texts = copy usual
+      texts[retyped] = lookalike
+      [symbol, row, original, replacement, edition] = texts else panic("there are five texts")
+
+      for name, body in guild_files() { Peers.put(name.replace("1998", "Võru 1998"), body) }
+      add_symbol(symbol)
+      Peers.put("patterns/motifs/ridge/Võru 1998.json", motif("Ridge", "Salme", [row]))
+      set_border_errata([fix("E1", original, replacement).replace("1998", edition)])
+
+      expect run_command("pääsuke 'Võru 1998' small").stdout.contains("""
+        Correction E1 by Mari is applied to row 1: "k, *õs 2" becomes "p, *õs 2".
+        Carry on with the stitches on the needles.
+          Row 1, corrected: p, *õs 2, k* x2, k  [6 → 6]
+        """)
+    }
   })
 }
 
