@@ -23,8 +23,10 @@
 7. The designers of the pattern and of each motif are always credited.
 
 ## Other rules
-- Symbols, editions, sizes and quotes are compared exactly: `K3` isn't `k3`, nor is `k, k, k`.
-- Only ASCII spacing is ignored in a row or a quote. A no-break space is part of its word.
+- Symbols, editions and quotes are compared as they look: `K3` isn't `k3`, nor is `k, k, k` or
+  `k 3`. Any run of spaces, even no-break ones, counts as one. Invisible characters are dropped, and
+  `õ` is the same whether it's one character or two. A table that has a symbol twice fails the run.
+- A size, and a name or an edition in an address, are used exactly as they're given.
 - A correction is compared with the published row, never with what another correction made of it.
 - An empty quote fits nothing. An empty replacement deletes the quoted stitches.
 - A correction that doesn't fit is mentioned, but doesn't flag its row or change the exit code.
@@ -34,5 +36,6 @@
 - Brackets nested about 100 deep, or 2^56 stitches, make a row one that can't be counted.
 - A call is tried up to three times, for 10 seconds each. It follows no redirect, and a response
   can be at most 16 MiB, which is the HTTP library's limit.
-- Control characters in a server's text are printed as U+FFFD.
+- Control characters in a server's text are printed as U+FFFD, except those in a row or a quote that
+  count as spaces or as invisible.
 - If the output can't be written, the exit code is 101, or 141 for a closed pipe.

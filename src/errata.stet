@@ -38,7 +38,7 @@ pub type Outcome = as_published | corrected | conflict
 pub data Ruling { outcome: Outcome, tokens: Tokens, proposals: List<Proposal> }
 
 pub fn Correction.is_approved_for(self, edition: Str) -> Bool {
-  @status == :approved and @edition == edition
+  @status == :approved and notation.tidy(@edition) == notation.tidy(edition)
 }
 
 // The spec's rule for when a correction applies. An empty quote would match anywhere, and so says
@@ -46,7 +46,7 @@ pub fn Correction.is_approved_for(self, edition: Str) -> Bool {
 spec fn fits(correction: Correction, row: Published, at: Int) -> Bool {
   quote = correction.original.tokens
   correction.status is :approved
-    and correction.edition == row.edition
+    and notation.tidy(correction.edition) == notation.tidy(row.edition)
     and correction.row == row.number
     and quote.size > 0
     and 0 <= at <= row.tokens.size - quote.size
@@ -106,8 +106,8 @@ pub fn rule_on(row: Published, corrections: [Correction]) -> Ruling {
 fn propose(row: Published, correction: Correction) -> List<Proposal> {
   var proposals = List<Proposal>()
   quote = correction.original.tokens
-  if not correction.is_approved_for(row.edition)
-      or correction.row != row.number
+  if correction.row != row.number
+      or not correction.is_approved_for(row.edition)
       or quote.is_empty() {
     return proposals
   }

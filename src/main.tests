@@ -609,6 +609,13 @@ test "a broken link or a damaged file prints no pattern" {
   })
 }
 
+test "neither of two symbols that look the same is silently chosen" {
+  with_servers(() => {
+    add_symbol(each("yo", "yo\u{a0}", "y\u{ad}o"))
+    expect_refusal("pääsuke 1998 small", 3, "appears twice")
+  })
+}
+
 test "a pattern server that fails prints no pattern" {
   with_servers(() => {
     set_peer("patterns", each(:down, :stall, :drop, :status(404), :status(503)))

@@ -1,6 +1,7 @@
 // Splits a written row into tokens, and writes tokens out again. Any text can be split, so a row
 // that's too badly misprinted to count can still be quoted and corrected.
 import scan
+import unicode
 
 // A word is an instruction such as "k2tog" or "k1 tbl", or a count such as "x3".
 pub type Token = word(Text) | open_bracket | close_bracket | star(Side)
@@ -25,14 +26,26 @@ pub Token is Shown {
 // ## Reading
 
 const punctuation = ascii_set(",()*")
-const gap_before_star = ascii_set(",(* \t\r\n")
-const gap_after_star = ascii_set(",)* \t\r\n")
+const gap_before_star = ascii_set(",(* ")
+const gap_after_star = ascii_set(",)* ")
+
+// Gives one spelling to texts that differ only in their spaces, in invisible characters, or in
+// whether an accent is a character of its own. Pasted text has all of those.
+pub fn tidy(text: Str) -> Text {
+  var visible = ""
+  for char in text.chars {
+    if not unicode.is_default_ignorable(char) { visible.push_char(char) }
+  }
+
+  unicode.nfc(unicode.words(visible).join(" "))
+}
 
 // Commas and spacing aren't kept, so a quote needn't be spaced as its row is.
-pub fn split(text: Str) -> Tokens {
+pub fn split(written: Str) -> Tokens {
+  text = tidy(written)
   var input = scan.new(text), tokens = Tokens()
   loop {
-    word = input.eat_until_one_of(punctuation).words().list().join(" ")
+    word = input.eat_until_one_of(punctuation).trim()
     if not word.is_empty() { tokens.push(:word(word)) }
 
     at = input.offset()

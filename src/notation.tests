@@ -3,8 +3,13 @@ fn texts(text: Str) -> List<Text> { split(text).map(token => "{token}") }
 test "a row is split into words, brackets and stars" {
   expect texts("k3, *yo, (k1 tbl) x2*") == ["k3", "*", "yo", "(", "k1 tbl", ")", "x2", "*"]
   expect texts("õs, 2 kokku") == ["õs", "2 kokku"]
-  expect texts("k2\u{a0}, yo") == ["k2\u{a0}", "yo"]
+  expect texts("k2\u{a0}, yo") == ["k2", "yo"]
   expect split(" , ").is_empty()
+}
+
+test "tidying keeps apart the texts that look different" {
+  distinct: List<Text> = ["õs", "ös", "os", "Õs", "õ s", "k2", "k²", "k 2", "1998", "1998b"]
+  expect distinct.map(text => tidy(text)) == distinct
 }
 
 test "a star's side is told by what it touches" {

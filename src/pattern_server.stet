@@ -2,8 +2,9 @@
 import error
 import json { Json }
 import web
+import ./notation
 import ./shawl { Motif, Name, Part, Plan }
-import ./stitches { Symbols }
+import ./stitches { Symbols, Tally }
 
 pub type PatternServer { api: web.Client }
 
@@ -47,4 +48,23 @@ pub fn PatternServer.motif(self, name: Str, edition: Str) -> Motif {
   @api.get_json<Motif>("/motifs/{web.path_safe(name)}/{web.path_safe(edition)}.json")
 }
 
-pub fn PatternServer.symbols(self) -> Symbols { @api.get_json<Symbols>("/symbols.json") }
+// A key of the symbol table. It's tidied as a row's words are, so two that look the same are a
+// duplicate, which JSON's reader refuses.
+data Symbol { name: Text }
+
+Symbol is Shown {
+  fn text(self) -> Text { @name }
+}
+
+Symbol is FromText {
+  fn read(text: Str) -> Symbol? { Symbol { name: notation.tidy(text) } }
+}
+
+pub fn PatternServer.symbols(self) -> Symbols {
+  var symbols = Symbols()
+  for symbol, tally in @api.get_json<Map<Symbol, Tally>>("/symbols.json") {
+    symbols[symbol.name] = tally
+  }
+
+  symbols
+}
