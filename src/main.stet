@@ -33,6 +33,9 @@ claim never uses Stdout except [io.with_stdout, cli.read, cli.report]
 claim before io.with_stdout(_) { assemble returned _ }
 claim before report.write(shawl, _, _) { last assemble returned whole and identical(whole, shawl) }
 
+// The shawl that's fetched is the one that the command line names.
+claim before assemble(options, _, _) { last cli.read<Options> returned asked and asked == options }
+
 // Every call only reads, so one that fails can simply be made again.
 fn client_for(url: Url?, setting: Str) -> web.Client {
   base = url else fail Failure.bad_request("{setting} isn't set")

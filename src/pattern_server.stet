@@ -37,6 +37,13 @@ pub fn ByPart.of(self, part: Part) -> read T {
 
 // Returns none if the guild has no such pattern in this edition.
 pub fn PatternServer.pattern(self, name: Str, edition: Str) -> Pattern? {
+  claim if succeeds {
+    match result {
+      some(pattern) => any web.Client.get_json<Pattern> returned sent { identical(sent, pattern) }
+      none => web.Client.get_json<Pattern> failed error.Error { cause: :missing, .. }
+    }
+  }
+
   @api.get_json<Pattern>(
     "/patterns/{web.path_safe(name)}/{web.path_safe(edition)}.json"
   ) catch error.Error { cause: :missing, .. } {
@@ -45,6 +52,8 @@ pub fn PatternServer.pattern(self, name: Str, edition: Str) -> Pattern? {
 }
 
 pub fn PatternServer.motif(self, name: Str, edition: Str) -> Motif {
+  claim if succeeds { web.Client.get_json<Motif> returned result }
+
   @api.get_json<Motif>("/motifs/{web.path_safe(name)}/{web.path_safe(edition)}.json")
 }
 
@@ -61,10 +70,13 @@ Symbol is FromText {
 }
 
 pub fn PatternServer.symbols(self) -> Symbols {
-  var symbols = Symbols()
-  for symbol, tally in @api.get_json<Map<Symbol, Tally>>("/symbols.json") {
-    symbols[symbol.name] = tally
+  // The table has all of the guild's symbols, with their counts, and no others.
+  claim if succeeds {
+    any web.Client.get_json<Map<Symbol, Tally>> returned sent {
+      every name: Text { result.get(name) == sent.get(Symbol { name }) }
+    }
   }
 
-  symbols
+  entries = @api.get_json<Map<Symbol, Tally>>("/symbols.json").entry_list()
+  Map.of(entries, entry => (entry.key.name, entry.value))
 }
