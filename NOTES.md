@@ -7,6 +7,20 @@
   one text in each edition, so its corrections hold for every pattern that links to it.
 - **Do corrections to different parts of one row conflict?** Here they do. They may be two cures
   for the same miscount, and applying both would make a row that nobody approved.
+- **Should an approved correction that doesn't fit flag its row?** Here it's only mentioned, so the
+  run can end with "Every row adds up." and exit code 0. That includes one that quotes the result
+  of an earlier correction. Applying those would need the server to say which follows which.
+- **Should a damaged correction stop the run if it's pending, or for another edition?** Here it
+  does, so one bad submission or a new status blocks every pattern with that motif. Skipping it
+  would mean trusting the status and edition of a damaged record.
+- **Is a section that casts on or picks up checked against the one before?** Here it isn't. It's
+  taken for a new piece, so stitches that are still on the needles raise no flag.
+- **What's left by a row with no star that uses too few stitches?** Here it's just what the row
+  creates, so of two `k5` rows on 6 stitches only the first is flagged. Keeping the spare stitch, as
+  a starred row does, would flag both.
+- **Should a quote that's in a row many times show every version?** Here it does, so the cost grows
+  with the square of the row: quoting `k` in a row of 1,000 takes 150 MB, and of 4,000, 2.3 GB.
+  It could be reported in one line as too vague.
 - **How far should repeats be expanded in print?** Every row that's worked is printed, with the
   number of times that its repeat fits. Only `--expand` writes out the repeats inside a row.
 
@@ -28,10 +42,10 @@
   `õ` is the same whether it's one character or two. A table that has a symbol twice fails the run.
 - A size, and a name or an edition in an address, are used exactly as they're given.
 - A correction is compared with the published row, never with what another correction made of it.
+- In a row with two stars, the first opens the repeat and the second closes it, however they're
+  spaced. A quote is still matched by what each star touches in the published text.
 - An empty quote fits nothing. An empty replacement deletes the quoted stitches.
-- A correction that doesn't fit is mentioned, but doesn't flag its row or change the exit code.
 - Corrections that aren't approved, or are for another edition, aren't mentioned at all.
-- One damaged correction, even an unapproved one, fails the run, since it might have mattered.
 - A row is flagged, and counted in the last line, once for each pass.
 - Brackets nested about 100 deep, or 2^56 stitches, make a row one that can't be counted.
 - A call is tried up to three times, for 10 seconds each. It follows no redirect, and a response

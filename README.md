@@ -98,7 +98,8 @@ The proofs cover every input, for runs that don't panic or run out of memory.
 Proved of one row, once it has been split into instructions and repeats:
 - It's changed only by an approved correction for that edition and row whose quote is in it, and
   only the quoted stitches change. Every correction that fits is applied or is in a conflict. When
-  they make different rows, the published row is kept. (src/errata.stet)
+  they make different rows, the published row is kept. A star that's known to open a repeat never
+  matches one that's known to close it. (src/errata.stet, src/notation.stet)
 - A word that's accepted has the table's counts for it, or those of a symbol times the number after
   it. The row's counts are the sum over its instructions, with every repeat written out. Adding
   them up fails only beyond 2^56 stitches, or if the starred repeat uses none. (src/stitches.stet)
@@ -118,12 +119,16 @@ Proved of the whole shawl, as far as the calls that write its lines (src/report.
 
 Proved of the command (src/main.stet):
 - No pattern is printed until all of it has arrived. It's then made from the symbols, pattern,
-  motifs and corrections that were fetched for that name, edition and size, with none dropped.
+  motifs and corrections that were fetched for the command line's name, edition and size, with none
+  dropped or changed after their JSON was read.
 - The exit code is never 0 if a row is flagged. A run that prints the whole pattern exits with 1 if
   any is, and with 0 if none is. A run that fails exits with neither.
 
 Only tested:
-- Splitting a row, reading its brackets and stars, and that a word such as `k3` is accepted.
+- Which spellings of an edition or a symbol count as the same, despite their spaces and accents.
+- Splitting a row or a quote, telling each star's side, and that a star with no clear side matches
+  either. So is reading a row's brackets and stars, that none of its words is skipped, and that a
+  word such as `k3` is accepted.
 - The text of each line: a row's stitches and counts, with or without `--expand`, the names in a
   conflict, the wording of flags, the number in the last line, and the notes on what became of each
   correction. So is replacing control characters, and passing the lines on to standard output.
