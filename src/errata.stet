@@ -56,10 +56,11 @@ spec fn fits(correction: Correction, row: Published, at: Int) -> Bool {
 spec fn is_sound(proposal: Proposal, row: Published) -> Bool {
   correction = proposal.correction
   fits(correction, row, proposal.at)
-    and proposal.tokens == notation.pair_stars(
+    and notation.is_same_but_for_sides(
+      proposal.tokens,
       row.tokens[..proposal.at]
         + correction.replacement.tokens
-        + row.tokens[proposal.at + correction.original.tokens.size..]
+        + row.tokens[proposal.at + correction.original.tokens.size..],
     )
 }
 
@@ -104,6 +105,16 @@ pub fn rule_on(row: Published, corrections: [Correction]) -> Ruling {
 
 // A quote that's in the row twice makes two proposals, since either place may be the one meant.
 fn propose(row: Published, correction: Correction) -> List<Proposal> {
+  claim every proposal in result {
+    proposal.correction == correction and is_sound(proposal, row)
+  }
+
+  claim every at in 0..row.tokens.size {
+    if fits(correction, row, at) {
+      any proposal in result { proposal.at == at }
+    }
+  }
+
   var proposals = List<Proposal>()
   quote = correction.original.tokens
   if correction.row != row.number

@@ -66,8 +66,7 @@ fn side_of_star(text: Str, at: Size) -> Side {
 
 // In a whole row with two stars, the first opens and the second closes, however they're spaced.
 pub fn pair_stars(row: [Token]) -> Tokens {
-  claim result.size == row.size
-  claim every at, token in result { token == row[at] or are_stars(token, row[at]) }
+  claim is_same_but_for_sides(result, row)
 
   var tokens = copy row
   if row.count(token => token is :star(_)) == 2
@@ -83,6 +82,11 @@ pub fn pair_stars(row: [Token]) -> Tokens {
 // ## Comparing
 
 spec fn are_stars(one: Token, other: Token) -> Bool { one is :star(_) and other is :star(_) }
+
+pub spec fn is_same_but_for_sides(one: [Token], other: [Token]) -> Bool {
+  one.size == other.size
+    and every at, token in one { token == other[at] or are_stars(token, other[at]) }
+}
 
 // Whether these tokens are what the quote says.
 pub fn matches(tokens: [Token], quote: [Token]) -> Bool {
