@@ -697,7 +697,8 @@ test "whatever fails, the knitter gets the whole corrected pattern or is told" {
       // The simulation can also break standard output, after both servers have answered.
       101 => expect run.stderr.contains("output is incomplete")
         and whole.stdout.starts_with(run.stdout)
-      137 => expect whole.stdout.starts_with(run.stdout)  // It can kill the command, too.
+      // It can end the command with SIGKILL or SIGTERM, too.
+      137 | 143 => expect whole.stdout.starts_with(run.stdout)
       else => expect run == whole
     }
   })
